@@ -1,0 +1,29 @@
+// Carries out each command, and words its reply. Nothing here waits.
+import json { Json }
+import ./protocol { Command }
+import ./state { State }
+import ./sterilizer { Door, Sterilizer }
+
+// Returns the reply.
+pub fn run(edit state: State, command: Command) -> Text {
+  match command {
+    :status => return "OK {json.encode(status_of(state.machine))}"
+    :open(door) => state.machine.open(door)
+    :close(door) => state.machine.close(door)
+  }
+
+  "OK"
+}
+
+type DoorStatus = open | unlocked | locked
+
+data Status is Json { dirty_door: DoorStatus, clean_door: DoorStatus }
+
+fn status_of(machine: Sterilizer) -> Status {
+  Status { dirty_door: door_status(machine, :dirty), clean_door: door_status(machine, :clean) }
+}
+
+fn door_status(machine: Sterilizer, door: Door) -> DoorStatus {
+  if machine.open_door == door { return :open }
+  if machine.door_lock(door) is none { :unlocked } else { :locked }
+}

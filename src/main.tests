@@ -1,0 +1,51 @@
+// These tests run the real main on a simulated network and clock.
+import server/scenarios { checkpoint, send_sigterm, write_bytes }
+
+with scenarios
+
+fn with_server(scenario: fn()) {
+  scenarios.run(main, settings: ["--listen", "127.0.0.1:8090"], scenario)
+}
+
+// Sends a command on the named connection, which stays open, and returns the reply.
+fn send(connection: Str, command: Str) -> Text {
+  write_bytes(connection, "{command}\n", 1s).bytes().utf8_lossy().trim_end()
+}
+
+test "clients share one sterilizer" {
+  with_server(() => {
+    expect send("a", "STATUS").contains(`"dirty_door":"unlocked","clean_door":"locked"`)
+    expect send("a", "OPEN dirty") == "OK"
+    expect send("b", "STATUS").contains(`"dirty_door":"open","clean_door":"locked"`)
+    expect send("b", "OPEN clean") == "ERR other_door_open"
+    expect send("b", "CLOSE dirty") == "OK"
+    expect send("a", "OPEN clean") == "ERR not_passed"
+  })
+}
+
+test "a bad argument leaves the connection open, and an unknown command closes it" {
+  with_server(() => {
+    reply = write_bytes("stranger", "OPEN side\nHELLO\nOPEN dirty\n", 1s)
+    expect reply.bytes() == "ERR bad_argument\nERR unknown_command\n"
+    expect reply.is_closed()
+    expect send("client", "STATUS").contains(`"dirty_door":"unlocked"`)
+  })
+}
+
+test "a line may have 1,024 bytes" {
+  with_server(() => {
+    expect send("client", "CLOSE dirty".pad_end(1_024)) == "OK"
+    expect send("client", "CLOSE dirty".pad_end(1_025)) == "ERR line_too_long"
+  })
+}
+
+test "a shutdown doesn't wait for an idle client" {
+  with_server(() => {
+    expect send("client", "OPEN dirty") == "OK"
+    since = checkpoint()
+    send_sigterm()
+    expect since.exit_codes() == [0]
+    elapsed_ms = checkpoint().at - since.at
+    expect elapsed_ms < 1000
+  })
+}

@@ -1,0 +1,6 @@
+// Why a command was refused. The client is sent the case's name.
+pub type Refusal =
+  | unknown_command
+  | bad_argument
+  | other_door_open
+  | not_passed  // No cycle has passed since the dirty door was last open.

@@ -1,0 +1,31 @@
+// The whole machine, and the interlocks on its doors. Other modules can't write its fields.
+import ./refusal { Refusal }
+
+pub type Door = dirty | clean
+
+pub type Sterilizer {
+  pub readonly open_door: Door? = none,  // One field, so that both doors can't be open.
+}
+
+pub fn Sterilizer.new() -> Sterilizer { Sterilizer {} }
+
+// Returns why a door can't be opened now, or none if it can.
+pub fn Sterilizer.door_lock(self, door: Door) -> Refusal? {
+  if @open_door is some(open) {
+    return if open == door { none } else { :other_door_open }
+  }
+
+  match door {
+    :clean => :not_passed
+    :dirty => none
+  }
+}
+
+pub fn Sterilizer.open(edit self, door: Door) {
+  if @door_lock(door) is some(reason) { fail reason }
+  @open_door = door
+}
+
+pub fn Sterilizer.close(edit self, door: Door) {
+  if @open_door == door { @open_door = none }
+}

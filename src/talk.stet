@@ -1,0 +1,42 @@
+// Handles one connection: it reads each line, runs it as one change, and sends the reply.
+import net
+import shared_state
+import server/listener
+import ./commands
+import ./protocol
+import ./state { Shared }
+
+const max_line_size = 1_024
+
+pub const options: listener.Options = listener.Options {
+  idle_timeout: 2h,  // A client may be silent for the whole of a cycle.
+  request_read_timeout: 30s,
+  shutdown_timeout: 4s,
+}
+
+pub fn handle_connection(edit connection: listener.Connection) {
+  loop {
+    connection.mark_idle()  // A shutdown doesn't wait for a connection that is between requests.
+    line = connection.read_line(max_line_size)
+    reply = respond(line) catch reason {
+      // The client may be speaking another protocol, so its later lines mustn't run as commands.
+      if reason is :unknown_command { return connection.send("ERR unknown_command\n") }
+      "ERR {reason.name}"
+    }
+
+    connection.send("{reply}\n")
+  }
+}
+
+fn respond(line: [u8]) -> Text {
+  command = protocol.parse(line)
+  shared_state.change(Shared, (state, _) => commands.run(edit state, command))
+}
+
+pub fn send_goodbye(socket: net.Conn, reason: listener.EndReason) {
+  match reason {
+    :full => _ = Net.write(socket, "ERR server_full\n")
+    :too_long => _ = Net.write(socket, "ERR line_too_long\n")
+    :draining | :idle | :stopped(_) | :closed | :aborted => {}
+  }
+}
