@@ -1,5 +1,6 @@
 // Carries out each command, and words its reply. Nothing here waits.
 import json { Json }
+import ./loads { Load }
 import ./protocol { Command }
 import ./state { State }
 import ./sterilizer { Door, Sterilizer }
@@ -10,6 +11,8 @@ pub fn run(edit state: State, command: Command) -> Text {
     :status => return "OK {json.encode(status_of(state.machine))}"
     :open(door) => state.machine.open(door)
     :close(door) => state.machine.close(door)
+    :load(load) => state.machine.put_in(load)
+    :unload => return "OK {json.encode(state.machine.take_out())}"
   }
 
   "OK"
@@ -17,10 +20,14 @@ pub fn run(edit state: State, command: Command) -> Text {
 
 type DoorStatus = open | unlocked | locked
 
-data Status is Json { dirty_door: DoorStatus, clean_door: DoorStatus }
+data Status is Json { dirty_door: DoorStatus, clean_door: DoorStatus, load: Load? }
 
 fn status_of(machine: Sterilizer) -> Status {
-  Status { dirty_door: door_status(machine, :dirty), clean_door: door_status(machine, :clean) }
+  Status {
+    dirty_door: door_status(machine, :dirty),
+    clean_door: door_status(machine, :clean),
+    load: machine.load,
+  }
 }
 
 fn door_status(machine: Sterilizer, door: Door) -> DoorStatus {

@@ -1,4 +1,5 @@
 // These tests run the real main on a simulated network and clock.
+import tasks
 import server/scenarios { checkpoint, send_sigterm, write_bytes }
 
 with scenarios
@@ -20,6 +21,19 @@ test "clients share one sterilizer" {
     expect send("b", "OPEN clean") == "ERR other_door_open"
     expect send("b", "CLOSE dirty") == "OK"
     expect send("a", "OPEN clean") == "ERR not_passed"
+  })
+}
+
+test "when clients load at once, only one load goes in" {
+  with_server(() => {
+    expect send("porter", "OPEN dirty") == "OK"
+    replies = simulate(only: [], () => tasks.map_index(3, i => send("{i}", "LOAD t{i} textiles 5")))
+    expect replies.sorted() == ["ERR occupied", "ERR occupied", "OK"]
+
+    winner = replies.find("OK") else panic("one went in")
+    load = `{"label":"t` + "{winner}" + `","kind":"textiles","kg":5}`
+    expect send("porter", "STATUS").contains(load)
+    expect send("porter", "UNLOAD") == "OK {load}"
   })
 }
 

@@ -9,3 +9,13 @@ test "a line that doesn't begin with a command is unknown" {
 test "a door has to be named, once" {
   expect parse(each("OPEN", "OPEN side", "CLOSE dirty clean", "STATUS dirty")) fails :bad_argument
 }
+
+expect parse("LOAD tray-7 liquid 100") == :load(Load { label: "tray-7", kind: :liquid, kg: 100 })
+
+test "a load needs a label, a kind and a weight that fits" {
+  expect parse(
+    "LOAD a textiles {each("", "0", "101", "-1", "1.5", "9".repeat(30))}"
+  ) fails :bad_argument
+  expect parse("LOAD a sand 5") fails :bad_argument
+  expect parse("LOAD {"a".repeat(201)} textiles 5") fails :bad_argument
+}

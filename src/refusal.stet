@@ -4,3 +4,7 @@ pub type Refusal =
   | bad_argument
   | other_door_open
   | not_passed  // No cycle has passed since the dirty door was last open.
+  | doors_closed
+  | wrong_door  // A load goes in only on the dirty side.
+  | occupied
+  | empty

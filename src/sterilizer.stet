@@ -1,13 +1,17 @@
 // The whole machine, and the interlocks on its doors. Other modules can't write its fields.
+import ./loads { Load }
 import ./refusal { Refusal }
 
 pub type Door = dirty | clean
 
 pub type Sterilizer {
   pub readonly open_door: Door? = none,  // One field, so that both doors can't be open.
+  pub readonly load: Load? = none,
 }
 
 pub fn Sterilizer.new() -> Sterilizer { Sterilizer {} }
+
+// ## Doors
 
 // Returns why a door can't be opened now, or none if it can.
 pub fn Sterilizer.door_lock(self, door: Door) -> Refusal? {
@@ -28,4 +32,19 @@ pub fn Sterilizer.open(edit self, door: Door) {
 
 pub fn Sterilizer.close(edit self, door: Door) {
   if @open_door == door { @open_door = none }
+}
+
+// ## Loads
+
+pub fn Sterilizer.put_in(edit self, take load: Load) {
+  door = @open_door else fail Refusal.doors_closed
+  if door is not :dirty { fail Refusal.wrong_door }
+  if @load is not none { fail Refusal.occupied }
+  @load = load
+}
+
+// The load leaves by whichever door is open.
+pub fn Sterilizer.take_out(edit self) -> Load {
+  if @open_door is none { fail Refusal.doors_closed }
+  @load.take() else fail Refusal.empty
 }
