@@ -1,5 +1,6 @@
 // Carries out each command, and words its reply. Nothing here waits.
 import json { Json }
+import ./gauges { Reading }
 import ./loads { Load }
 import ./protocol { Command }
 import ./state { State }
@@ -20,13 +21,14 @@ pub fn run(edit state: State, command: Command) -> Text {
 
 type DoorStatus = open | unlocked | locked
 
-data Status is Json { dirty_door: DoorStatus, clean_door: DoorStatus, load: Load? }
+data Status is Json { dirty_door: DoorStatus, clean_door: DoorStatus, load: Load?, gauges: Reading }
 
 fn status_of(machine: Sterilizer) -> Status {
   Status {
     dirty_door: door_status(machine, :dirty),
     clean_door: door_status(machine, :clean),
     load: machine.load,
+    gauges: machine.reading(),
   }
 }
 

@@ -1,4 +1,6 @@
 // The whole machine, and the interlocks on its doors. Other modules can't write its fields.
+import ./chamber { Chamber }
+import ./gauges { Reading }
 import ./loads { Load }
 import ./refusal { Refusal }
 
@@ -7,9 +9,12 @@ pub type Door = dirty | clean
 pub type Sterilizer {
   pub readonly open_door: Door? = none,  // One field, so that both doors can't be open.
   pub readonly load: Load? = none,
+  chamber: Chamber = Chamber(),
 }
 
 pub fn Sterilizer.new() -> Sterilizer { Sterilizer {} }
+
+pub fn Sterilizer.reading(self) -> Reading { @chamber.read() }
 
 // ## Doors
 
@@ -41,10 +46,13 @@ pub fn Sterilizer.put_in(edit self, take load: Load) {
   if door is not :dirty { fail Refusal.wrong_door }
   if @load is not none { fail Refusal.occupied }
   @load = load
+  @chamber.reset_load_probe()
 }
 
 // The load leaves by whichever door is open.
 pub fn Sterilizer.take_out(edit self) -> Load {
   if @open_door is none { fail Refusal.doors_closed }
-  @load.take() else fail Refusal.empty
+  load = @load.take() else fail Refusal.empty
+  @chamber.reset_load_probe()
+  load
 }

@@ -1,0 +1,149 @@
+// The physics of the chamber, a second at a time. Air and steam each have a partial pressure, and
+// steam heats whatever it condenses on up to the boiling point at its own share of the pressure.
+// So wherever there's air, a probe is colder than the total pressure suggests.
+//
+// Pressures are in kPa, temperatures are in °C, and rates are per second.
+import ./gauges { Celsius, Kpa, Reading }
+import ./loads { Load }
+
+const atmosphere = F64(gauges.atmosphere)
+const room_temperature = 20.0
+const room_vapor_pressure = 2.34  // Steam thinner than this has nothing to condense on.
+const supply_pressure = 400.0
+const pump_limit = 3.0  // The deepest vacuum that the pump can pull.
+
+// The share of a pressure difference that flows through each valve.
+const pump_rate = 0.03
+const steam_rate = 0.04
+const air_rate = 0.3
+
+// The share of the steam that condenses on the walls.
+const wall_rate = 0.002
+const cooled_wall_rate = 0.03
+
+const probe_rate = 0.3          // The share of a temperature difference that a bare probe closes.
+const drain_concentration = 10  // How much richer in air the drain is than the chamber.
+
+// The steam that a kilojoule condenses, as a pressure in this chamber of 600 liters.
+const kpa_per_kilojoule = 0.14
+
+// What the controller has the machine do.
+pub type Valves =
+  | pump
+  | steam(up_to: Kpa)
+  | cool(air_up_to: Kpa)  // Compressed air takes the place of the steam that condenses.
+  | vent
+
+pub type Chamber {
+  air: F64 = atmosphere,
+  steam: F64 = 0.0,
+  air_in_load: F64 = atmosphere,
+  chamber_probe: F64 = room_temperature,
+  drain_probe: F64 = room_temperature,
+  load_probe: F64 = room_temperature,
+}
+
+pub fn Chamber.new() -> Chamber { Chamber {} }
+
+pub fn Chamber.read(self) -> Reading {
+  Reading {
+    pressure: Kpa.from_float(@pressure(), :half_even) else panic("the pressure is finite"),
+    saturation: to_celsius(boiling_point(@pressure())),
+    chamber: to_celsius(@chamber_probe),
+    drain: to_celsius(@drain_probe),
+    load: to_celsius(@load_probe),
+  }
+}
+
+// A new load is at room temperature, and so is the probe once its load has gone.
+pub fn Chamber.reset_load_probe(edit self) { @load_probe = room_temperature }
+
+pub fn Chamber.run_one_second(edit self, valves: Valves, load: Load?) {
+  @condense_on_walls(if valves is :cool(_) { cooled_wall_rate } else { wall_rate })
+  if load is some(contents) { @exchange_heat(contents) }
+  @flow(valves, load)
+  @air_in_load = max(@air_in_load, @air)
+  @update_bare_probes()
+}
+
+fn Chamber.pressure(self) -> F64 { @air + @steam }
+
+// ## Gas
+
+fn Chamber.flow(edit self, valves: Valves, load: Load?) {
+  pressure = @pressure()
+  match valves {
+    :pump => if pressure > pump_limit { @let_out(pump_rate * (pressure - pump_limit), load) }
+    :steam(target) => @steam += inflow(steam_rate, supply_pressure, pressure, target)
+    :cool(target) => @air += inflow(air_rate, F64(target), pressure, target)
+    :vent => @exchange_with_room(air_rate, load)
+  }
+}
+
+// What a regulator lets in from a source. It stops at its target, and nothing flows back.
+fn inflow(rate: F64, source: F64, pressure: F64, target: Kpa) -> F64 {
+  max(0.0, min(rate * (source - pressure), F64(target) - pressure))
+}
+
+// Air comes in under vacuum, and the mixture goes out under pressure.
+fn Chamber.exchange_with_room(edit self, rate: F64, load: Load?) {
+  excess = @pressure() - atmosphere
+  if excess > 0.0 { @let_out(rate * excess, load) } else { @air -= rate * excess }
+}
+
+// Air and steam leave in the proportion that they're in, which is why it takes several pulses.
+fn Chamber.let_out(edit self, amount: F64, load: Load?) {
+  share = amount / @pressure()
+  @air -= @air * share
+  @steam -= @steam * share
+  @air_in_load -= @air_in_load * share * (load?.permeability() else 1.0)
+}
+
+// ## Heat
+
+fn Chamber.condense_on_walls(edit self, rate: F64) {
+  if @steam > room_vapor_pressure { @steam -= rate * (@steam - room_vapor_pressure) }
+}
+
+fn Chamber.exchange_heat(edit self, load: Load) {
+  gap = temperature_under(@pressure() - @air_in_load) - @load_probe
+  if gap < 0.0 {
+    @load_probe += gap / load.cooling_lag()
+    return
+  }
+
+  // A cold load is held back by the steam that there is to condense.
+  kpa_per_degree = load.heat_capacity() * kpa_per_kilojoule
+  condensed = min(kpa_per_degree * gap / load.heating_lag(), @steam / 2.0)
+  @steam -= condensed
+  @load_probe += condensed / kpa_per_degree
+}
+
+fn Chamber.update_bare_probes(edit self) {
+  steam_share = @steam / @pressure()
+  steam_in_drain = @pressure() * steam_share.powi(drain_concentration)
+  @chamber_probe += probe_rate * (temperature_under(@steam) - @chamber_probe)
+  @drain_probe += probe_rate * (temperature_under(steam_in_drain) - @drain_probe)
+}
+
+// The temperature that a surface settles at, given the partial pressure of the steam around it.
+fn temperature_under(steam: F64) -> F64 {
+  if steam <= room_vapor_pressure { room_temperature } else { boiling_point(steam) }
+}
+
+// Equation 31 of the steam standard IAPWS-IF97, with its names. It holds from 0.6 kPa up.
+fn boiling_point(pressure: F64) -> F64 {
+  beta = (pressure / 1000.0).sqrt().sqrt()
+  e = (beta - 17.073846940092) * beta + 14.915108613530
+  f = (1167.0521452767 * beta + 12020.824702470) * beta - 4823.2657361591
+  g = (-724213.16703206 * beta - 3232555.0322333) * beta + 405113.40542057
+  d = 2.0 * g / (-f - (f * f - 4.0 * e * g).sqrt())
+  n9 = -0.23855557567849
+  n10 = 650.17534844798
+  kelvins = (n10 + d - ((n10 + d).powi(2) - 4.0 * (n9 + n10 * d)).sqrt()) / 2.0
+  kelvins - 273.15
+}
+
+fn to_celsius(degrees: F64) -> Celsius {
+  Celsius.from_float(degrees, :half_even) else panic("a temperature is finite")
+}
