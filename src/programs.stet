@@ -1,0 +1,64 @@
+// The programs that a cycle can run, and what each asks of the steam.
+import json { Json }
+import ./gauges { Celsius, Kpa, Reading }
+import ./loads { LoadKind }
+
+const band: Celsius = 3  // How far above its program's temperature a probe may be in the hold.
+const saturation_tolerance: Celsius = 1
+
+// The pressure is that of saturated steam in the middle of the band.
+pub table Program | temperature: Celsius | pressure: Kpa | hold_seconds: Int
+    | is_for_liquids: Bool {
+  solid_134  | 134 | 317.8 | 180 | false
+  solid_121  | 121 | 215.0 | 900 | false
+  liquid_121 | 121 | 215.0 | 900 | true
+}
+
+pub Program is Json
+
+// Each pulse pumps the chamber down to the trough, and fills it with steam to the crest.
+pub data Pulses { count: Int, trough: Kpa, crest: Kpa }
+
+// A vacuum would boil a liquid, so its pulses stay above the room's pressure, and it needs more.
+pub fn Program.pulses(self) -> Pulses {
+  if @is_for_liquids {
+    Pulses { count: 16, trough: 110, crest: 200 }
+  } else {
+    Pulses { count: 4, trough: 10, crest: 120 }
+  }
+}
+
+pub fn Program.suits(self, kind: LoadKind) -> Bool { @is_for_liquids == (kind is :liquid) }
+
+// Why a cycle failed.
+pub type Reason =
+  | no_vacuum    // The pump didn't reach its trough in time, as when the chamber leaks.
+  | weak_steam   // The steam didn't reach its pressure in time.
+  | trapped_air  // The steam is colder than its pressure says that it should be.
+  | superheated  // The steam is hotter than that.
+  | cold_load    // The steam was good, but the middle of the load didn't heat up in time.
+  | too_cold     // A probe fell below the band during the hold.
+  | too_hot      // A probe rose above it.
+  | aborted
+
+pub Reason is Json
+
+// Compares pressure with temperature. The load's probe is left out, since it lags in good steam.
+pub fn steam_fault(reading: Reading) -> Reason? {
+  if reading.saturation - min(reading.chamber, reading.drain) > saturation_tolerance {
+    return :trapped_air
+  }
+
+  if max(reading.chamber, reading.drain) - reading.saturation > saturation_tolerance {
+    return :superheated
+  }
+
+  none
+}
+
+// Returns why a reading can't count toward the hold, or none if it can.
+pub fn Program.hold_fault(self, reading: Reading) -> Reason? {
+  if reading.coldest() < @temperature { return :too_cold }
+  if reading.hottest() > @temperature + band { return :too_hot }
+  steam_fault(reading)
+}
