@@ -8,3 +8,4 @@ pub type Refusal =
   | wrong_door  // A load goes in only on the dirty side.
   | occupied
   | empty
+  | not_running

@@ -1,0 +1,192 @@
+// The controller. It's given a reading each second, and decides the phase, the valves and whether
+// the cycle has passed.
+import json { Json }
+import ./chamber { Valves }
+import ./gauges { Celsius, Kpa, Reading }
+import ./loads { Load }
+import ./programs { Program, Reason }
+import ./refusal { Refusal }
+
+// These are in seconds.
+const pulse_limit = 300  // For each half of a pulse.
+const heating_limit = 900
+const settling_time = 15  // The bare probes need this long to catch up with the steam.
+const solid_equalizing_limit = 600
+const liquid_equalizing_limit = 3600
+const drying_time = 300
+
+const pressure_tolerance: Kpa = 1        // A pressure this close to its target has reached it.
+const venting_temperature: Celsius = 90  // Below this, a liquid won't boil at the room's pressure.
+
+// In order, except that the first two repeat, and that a load is either dried or cooled. A failure
+// skips ahead to that, so that the chamber always ends up safe to open.
+pub type Phase =
+  | pumping
+  | steaming
+  | heating     // up to the program's pressure
+  | equalizing  // until the coldest probe is in range
+  | holding
+  | drying
+  | cooling
+  | venting
+  | done
+
+pub Phase is Json
+
+// Every reading from `start` to `start + seconds` was good. The temperatures are their extremes.
+pub data Hold { start: Size, seconds: Size, coldest: Celsius, hottest: Celsius }
+pub Hold is Json
+
+pub data Failure { reason: Reason, second: Size, phase: Phase, gauges: Reading }
+pub Failure is Json
+
+// Its times are in seconds since it started.
+pub type Cycle {
+  pub readonly program: Program,
+  pub readonly load: Load,
+  pub readonly phase: Phase = :pumping,
+  pub readonly elapsed: Size = 0,
+  pub readonly hold: Hold? = none,
+  pub readonly failure: Failure? = none,
+  phase_start: Size = 0,
+  pulses_done: Size = 0,
+}
+
+pub fn Cycle.new(program: Program, take load: Load) -> Cycle { Cycle { program, load } }
+
+pub fn Cycle.is_running(self) -> Bool { @phase is not :done }
+
+pub fn Cycle.has_passed(self) -> Bool { @phase is :done and @failure is none }
+
+pub fn Cycle.valves(self) -> Valves {
+  match @phase {
+    :pumping | :drying => :pump
+    :steaming => :steam(@program.pulses().crest)
+    :heating | :equalizing | :holding => :steam(@program.pressure)
+    :cooling => :cool(@program.pressure)
+    :venting | :done => :vent
+  }
+}
+
+// Moves the cycle on by one second, given the reading at the end of that second.
+pub fn Cycle.observe(edit self, reading: Reading) {
+  require @is_running()
+
+  @elapsed += 1
+  match @decide(reading) {
+    :stay => {}
+    :enter(phase) => @enter(phase)
+    :count_toward_hold => @count_toward_hold(reading)
+    :give_up(reason) => @give_up(reason, reading)
+  }
+}
+
+pub fn Cycle.abort(edit self, reading: Reading) {
+  if not @is_running() { fail Refusal.not_running }
+  @give_up(:aborted, reading)
+}
+
+// ## Deciding
+
+type Decision = stay | enter(Phase) | count_toward_hold | give_up(Reason)
+
+fn Cycle.decide(self, reading: Reading) -> Decision {
+  pulses = @program.pulses()
+  match @phase {
+    :pumping => @wait_for(reading.pressure <= pulses.trough, :steaming, pulse_limit, :no_vacuum)
+    :steaming => {
+      next: Phase = if @pulses_done + 1 < pulses.count { :pumping } else { :heating }
+      @wait_for(has_reached(reading, pulses.crest), next, pulse_limit, :weak_steam)
+    }
+    :heating =>
+      @wait_for(has_reached(reading, @program.pressure), :equalizing, heating_limit, :weak_steam)
+    :equalizing => @decide_while_equalizing(reading)
+    :holding => if @program.hold_fault(reading) is some(reason) {
+      :give_up(reason)
+    } else {
+      :count_toward_hold
+    }
+    :drying => @decide_while_drying(reading)
+    :cooling => if reading.hottest() < venting_temperature { :enter(:venting) } else { :stay }
+    :venting => if (reading.pressure - gauges.atmosphere).abs() <= pressure_tolerance {
+      :enter(:done)
+    } else {
+      :stay
+    }
+    :done => :stay
+  }
+}
+
+fn Cycle.wait_for(self, is_ready: Bool, next: Phase, limit: Int, reason: Reason) -> Decision {
+  if is_ready {
+    :enter(next)
+  } else if @seconds_in_phase() >= limit {
+    :give_up(reason)
+  } else {
+    :stay
+  }
+}
+
+fn Cycle.decide_while_equalizing(self, reading: Reading) -> Decision {
+  if @program.hold_fault(reading) is none { return :count_toward_hold }
+  if @seconds_in_phase() < settling_time { return :stay }
+  if programs.steam_fault(reading) is some(reason) { return :give_up(reason) }
+
+  limit = if @program.is_for_liquids { liquid_equalizing_limit } else { solid_equalizing_limit }
+  if @seconds_in_phase() < limit { return :stay }
+  :give_up(if has_reached(reading, @program.pressure) { :cold_load } else { :weak_steam })
+}
+
+// A leak that spoils the drying vacuum has drawn unfiltered air over the load.
+fn Cycle.decide_while_drying(self, reading: Reading) -> Decision {
+  if @seconds_in_phase() < drying_time { return :stay }
+  has_vacuum = reading.pressure <= @program.pulses().trough
+  if has_vacuum or @failure is not none { :enter(:venting) } else { :give_up(:no_vacuum) }
+}
+
+fn Cycle.seconds_in_phase(self) -> Int { @elapsed - @phase_start }
+
+fn has_reached(reading: Reading, target: Kpa) -> Bool {
+  reading.pressure >= target - pressure_tolerance
+}
+
+// ## Acting
+
+fn Cycle.enter(edit self, phase: Phase) {
+  if @phase is :steaming { @pulses_done += 1 }
+  @phase = phase
+  @phase_start = @elapsed
+}
+
+fn Cycle.count_toward_hold(edit self, reading: Reading) {
+  hold = @hold else {
+    @hold = Hold {
+      start: @elapsed,
+      seconds: 0,
+      coldest: reading.coldest(),
+      hottest: reading.hottest(),
+    }
+
+    return @enter(:holding)
+  }
+
+  seconds = hold.seconds + 1
+  @hold = Hold {
+    ..hold,
+    seconds,
+    coldest: min(hold.coldest, reading.coldest()),
+    hottest: max(hold.hottest, reading.hottest()),
+  }
+
+  if seconds >= @program.hold_seconds { @wind_down() }
+}
+
+fn Cycle.give_up(edit self, reason: Reason, reading: Reading) {
+  if @failure is not none { return }
+  @failure = Failure { reason, second: @elapsed, phase: @phase, gauges: reading }
+  if @phase is not :drying | :cooling | :venting { @wind_down() }
+}
+
+fn Cycle.wind_down(edit self) {
+  @enter(if @program.is_for_liquids { :cooling } else { :drying })
+}

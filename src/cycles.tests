@@ -1,0 +1,111 @@
+// These tests give the controller made-up readings, to reach its exact limits.
+const vacuum = Reading { pressure: 5, saturation: 32.88, chamber: 33, drain: 33, load: 60 }
+const good = Reading { pressure: 317.8, saturation: 135.5, chamber: 135.5, drain: 135.4, load: 135 }
+const vented = Reading { pressure: 101.3, saturation: 99.97, chamber: 40, drain: 20, load: 60 }
+
+fn started() -> Cycle {
+  Cycle(:solid_134, Load { label: "tray", kind: :instruments, kg: 5 })
+}
+
+fn Cycle.feed(edit self, seconds: Int, reading: Reading) {
+  for _ in 0..seconds { @observe(reading) }
+}
+
+fn Cycle.reason(self) -> Reason? { @failure?.reason }
+
+// Returns a cycle that's 9 seconds old, and has just reached its pressure.
+fn at_pressure() -> Cycle {
+  var cycle = started()
+  for _ in 0..4 {
+    expect cycle.valves() == :pump
+    cycle.observe(vacuum)
+    expect cycle.valves() == :steam(120)
+    cycle.observe(Reading { ..vacuum, pressure: 119 })
+  }
+
+  expect cycle.phase == :heating
+  cycle.observe(good)
+  cycle
+}
+
+fn Cycle.finish(edit self) {
+  while @phase is :drying { @observe(vacuum) }
+  @observe(vented)
+  expect not @is_running()
+}
+
+test "the hold is timed from when the coldest probe comes into range" {
+  var cycle = at_pressure()
+  cycle.feed(100, Reading { ..good, load: 133.99 })
+  expect cycle.hold is none
+
+  cycle.observe(Reading { ..good, load: 134 })
+  cycle.feed(179, good)
+  expect cycle.phase == :holding
+  cycle.observe(good)
+  expect cycle.hold == Hold { start: 110, seconds: 180, coldest: 134, hottest: 135.5 }
+  expect cycle.phase == :drying and not cycle.has_passed()
+
+  cycle.finish()
+  expect cycle.has_passed()
+}
+
+test "one bad reading at any second of the hold fails the cycle" {
+  seconds = each(1..=180)
+  var cycle = at_pressure()
+  cycle.feed(seconds, good)
+  bad = Reading { ..good, load: 133.99 }
+  cycle.observe(bad)
+  cycle.feed(200, good)
+  cycle.finish()
+  expect cycle.failure
+    == Failure { reason: :too_cold, second: 10 + seconds, phase: :holding, gauges: bad }
+  expect cycle.hold?.seconds == seconds - 1 and not cycle.has_passed()
+}
+
+test "the steam is judged once the probes have settled" {
+  var cycle = at_pressure()
+  cycle.feed(14, Reading { ..good, drain: 130 })
+  expect cycle.reason() is none
+  cycle.observe(Reading { ..good, drain: 130 })
+  expect cycle.reason() == :trapped_air
+}
+
+test "a load that stays cold is blamed only if the pressure is up" {
+  (reading, reason) = each(
+    (Reading { ..good, load: 130 }, Reason.cold_load),
+    (
+      Reading { pressure: 270.3, saturation: 130, chamber: 130, drain: 130, load: 130 },
+      Reason.weak_steam,
+    ),
+  )
+  var cycle = at_pressure()
+  cycle.feed(599, reading)
+  expect cycle.reason() is none
+  cycle.observe(reading)
+  expect cycle.reason() == reason
+}
+
+test "the first reason is kept" {
+  var cycle = started()
+  cycle.feed(300, vented)
+  expect cycle.reason() == :no_vacuum
+  first = cycle.failure
+
+  cycle.abort(vented)
+  cycle.feed(301, vented)
+  expect cycle.failure == first and not cycle.is_running()
+}
+
+test "a cycle can be aborted until it's done" {
+  var cycle = at_pressure()
+  cycle.feed(181, good)
+  var aborted = copy cycle
+  aborted.abort(good)
+  aborted.finish()
+  expect aborted.reason() == :aborted
+
+  cycle.finish()
+  expect cycle.abort(vented) fails :not_running
+  expect cycle.has_passed()
+}
