@@ -1,5 +1,6 @@
 // Carries out each command, and words its reply. Nothing here waits.
 import json { Json }
+import ./cycles { Phase }
 import ./gauges { Reading }
 import ./loads { Load }
 import ./protocol { Command }
@@ -9,11 +10,14 @@ import ./sterilizer { Door, Sterilizer }
 // Returns the reply.
 pub fn run(edit state: State, command: Command) -> Text {
   match command {
-    :status => return "OK {json.encode(status_of(state.machine))}"
+    :status => return "OK {json.encode(status_of(state))}"
     :open(door) => state.machine.open(door)
     :close(door) => state.machine.close(door)
     :load(load) => state.machine.put_in(load)
     :unload => return "OK {json.encode(state.machine.take_out())}"
+    :start(program) => state.machine.start(program)
+    :abort => state.machine.abort()
+    :advance(seconds) => state.advance(seconds)
   }
 
   "OK"
@@ -21,10 +25,20 @@ pub fn run(edit state: State, command: Command) -> Text {
 
 type DoorStatus = open | unlocked | locked
 
-data Status is Json { dirty_door: DoorStatus, clean_door: DoorStatus, load: Load?, gauges: Reading }
+data Status is Json {
+  clock: Size,
+  phase: Phase?,
+  dirty_door: DoorStatus,
+  clean_door: DoorStatus,
+  load: Load?,
+  gauges: Reading,
+}
 
-fn status_of(machine: Sterilizer) -> Status {
+fn status_of(state: State) -> Status {
+  machine = state.machine
   Status {
+    clock: state.clock,
+    phase: machine.cycle?.phase,
     dirty_door: door_status(machine, :dirty),
     clean_door: door_status(machine, :clean),
     load: machine.load,

@@ -13,6 +13,12 @@ fn send(connection: Str, command: Str) -> Text {
   write_bytes(connection, "{command}\n", 1s).bytes().utf8_lossy().trim_end()
 }
 
+fn load(description: Str) {
+  for command in ["OPEN dirty", "LOAD {description}", "CLOSE dirty"] {
+    expect send("porter", command) == "OK"
+  }
+}
+
 test "clients share one sterilizer" {
   with_server(() => {
     expect send("a", "STATUS").contains(`"dirty_door":"unlocked","clean_door":"locked"`)
@@ -31,9 +37,33 @@ test "when clients load at once, only one load goes in" {
     expect replies.sorted() == ["ERR occupied", "ERR occupied", "OK"]
 
     winner = replies.find("OK") else panic("one went in")
-    load = `{"label":"t` + "{winner}" + `","kind":"textiles","kg":5}`
-    expect send("porter", "STATUS").contains(load)
-    expect send("porter", "UNLOAD") == "OK {load}"
+    inside = `{"label":"t` + "{winner}" + `","kind":"textiles","kg":5}`
+    expect send("porter", "STATUS").contains(inside)
+    expect send("porter", "UNLOAD") == "OK {inside}"
+  })
+}
+
+test "when both sides open an empty, clean chamber at once, only one door opens" {
+  with_server(() => {
+    load("tray instruments 5")
+    for command in ["START solid_134", "ADVANCE 3600", "OPEN clean", "UNLOAD", "CLOSE clean"] {
+      expect send("tracker", command).starts_with("OK")
+    }
+
+    replies =
+      simulate(only: [], () => tasks.map(["dirty", "clean"], door => send(door, "OPEN {door}")))
+    expect replies.sorted() == ["ERR other_door_open", "OK"]
+  })
+}
+
+test "a cycle doesn't start as a door opens" {
+  with_server(() => {
+    load("tray instruments 5")
+    replies = simulate(
+      only: [],
+      () => tasks.map(["OPEN dirty", "START solid_134"], command => send(command, command)),
+    )
+    expect replies == ["OK", "ERR door_open"] or replies == ["ERR running", "OK"]
   })
 }
 

@@ -1,30 +1,53 @@
 // Parses a line into a command.
 import ./loads { Kilograms, Label, Load, LoadKind }
+import ./programs { Program }
 import ./refusal { Refusal }
 import ./sterilizer { Door }
 
-pub type Command = status | open(Door) | close(Door) | load(Load) | unload
+// The other clients wait while the clock is advanced, so one command moves it by a day at most.
+pub type Seconds = Int where 0 <= it <= 86_400
+
+pub type Command =
+  | status
+  | open(Door)
+  | close(Door)
+  | load(Load)
+  | unload
+  | start(Program)
+  | abort
+  | advance(Seconds)
 
 pub fn parse(line: [u8]) -> Command {
   words = (line.utf8() else fail Refusal.unknown_command).words().list()
   verb = words.first() else fail Refusal.unknown_command
-  arguments = words[1..]
-  command: Command? = match verb {
-    "STATUS" => if arguments.is_empty() { :status } else { none }
-    "OPEN" => parse_door(arguments).map(door => Command.open(door))
-    "CLOSE" => parse_door(arguments).map(door => Command.close(door))
-    "LOAD" => parse_load(arguments).map(load => Command.load(load))
-    "UNLOAD" => if arguments.is_empty() { :unload } else { none }
+  parse_command(verb, words[1..]) else fail Refusal.bad_argument
+}
+
+// Returns none if the verb is known but its arguments are wrong.
+fn parse_command(verb: Str, arguments: [Str]) -> Command? {
+  match verb {
+    "STATUS" => without_arguments(:status, arguments)
+    "OPEN" => :open(try Door.from_name(try only(arguments)))
+    "CLOSE" => :close(try Door.from_name(try only(arguments)))
+    "LOAD" => :load(try parse_load(arguments))
+    "UNLOAD" => without_arguments(:unload, arguments)
+    "START" => :start(try Program.from_name(try only(arguments)))
+    "ABORT" => without_arguments(:abort, arguments)
+    "ADVANCE" => :advance(try Seconds.of(try parse_whole_number(arguments)))
     else => fail Refusal.unknown_command
   }
-
-  command else fail Refusal.bad_argument
 }
 
-fn parse_door(arguments: [Str]) -> Door? {
-  [name] = arguments else return none
-  Door.from_name(name)
+fn without_arguments(take command: Command, arguments: [Str]) -> Command? {
+  if arguments.is_empty() { command } else { none }
 }
+
+fn only(arguments: [Str]) -> Str? {
+  [argument] = arguments else return none
+  argument
+}
+
+fn parse_whole_number(arguments: [Str]) -> Int? { (try only(arguments)).parse_digits(10) }
 
 fn parse_load(arguments: [Str]) -> Load? {
   [label, kind, kg] = arguments else return none

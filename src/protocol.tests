@@ -19,3 +19,8 @@ test "a load needs a label, a kind and a weight that fits" {
   expect parse("LOAD a sand 5") fails :bad_argument
   expect parse("LOAD {"a".repeat(201)} textiles 5") fails :bad_argument
 }
+
+expect parse("START liquid_121") == :start(:liquid_121)
+expect parse("START warm") fails :bad_argument
+expect parse("ADVANCE 86400") == :advance(86_400)
+expect parse("ADVANCE 86401") fails :bad_argument

@@ -3,9 +3,15 @@ pub type Refusal =
   | unknown_command
   | bad_argument
   | other_door_open
-  | not_passed  // No cycle has passed since the dirty door was last open.
+  | under_pressure  // or under vacuum
+  | running
+  | liquid_too_hot
+  | not_passed          // No cycle has passed since the dirty door was last open.
+  | passed_load_inside  // All that can be done with it is to take it out on the clean side.
   | doors_closed
   | wrong_door  // A load goes in only on the dirty side.
   | occupied
   | empty
+  | door_open
+  | wrong_program
   | not_running

@@ -5,8 +5,18 @@ import ./sterilizer { Sterilizer }
 
 pub shared port Shared = SharedState<State>
 
-pub type State { pub machine: Sterilizer = Sterilizer() }
+pub type State {
+  pub machine: Sterilizer = Sterilizer(),
+  pub readonly clock: Size = 0,  // The simulated seconds since the server started.
+}
 
 fn State.visit_tables(edit self, edit _visitor: Visitor) {}
 
 pub fn new() -> SharedState<State> { shared_state.new(State {}, State.visit_tables) }
+
+pub fn State.advance(edit self, seconds: Size) {
+  for _ in 0..seconds {
+    @clock += 1
+    @machine.run_one_second()
+  }
+}

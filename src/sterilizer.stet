@@ -1,20 +1,32 @@
 // The whole machine, and the interlocks on its doors. Other modules can't write its fields.
 import ./chamber { Chamber }
-import ./gauges { Reading }
+import ./cycles { Cycle }
+import ./gauges { Celsius, Kpa, Reading }
 import ./loads { Load }
+import ./programs { Program }
 import ./refusal { Refusal }
+
+const door_pressure_tolerance: Kpa = 2
+const max_liquid_temperature: Celsius = 80
 
 pub type Door = dirty | clean
 
 pub type Sterilizer {
   pub readonly open_door: Door? = none,  // One field, so that both doors can't be open.
   pub readonly load: Load? = none,
+  pub readonly cycle: Cycle? = none,  // The latest one since the dirty door was last open.
   chamber: Chamber = Chamber(),
 }
 
 pub fn Sterilizer.new() -> Sterilizer { Sterilizer {} }
 
 pub fn Sterilizer.reading(self) -> Reading { @chamber.read() }
+
+pub fn Sterilizer.is_running(self) -> Bool { @cycle is some(cycle) and cycle.is_running() }
+
+fn Sterilizer.has_passed(self) -> Bool { @cycle is some(cycle) and cycle.has_passed() }
+
+fn Sterilizer.holds_passed_load(self) -> Bool { @has_passed() and @load is not none }
 
 // ## Doors
 
@@ -24,15 +36,23 @@ pub fn Sterilizer.door_lock(self, door: Door) -> Refusal? {
     return if open == door { none } else { :other_door_open }
   }
 
+  reading = @reading()
+  if (reading.pressure - gauges.atmosphere).abs() > door_pressure_tolerance {
+    return :under_pressure
+  }
+
+  if @is_running() { return :running }
+  if @load?.kind == :liquid and reading.load > max_liquid_temperature { return :liquid_too_hot }
   match door {
-    :clean => :not_passed
-    :dirty => none
+    :clean => if @has_passed() { none } else { :not_passed }
+    :dirty => if @holds_passed_load() { :passed_load_inside } else { none }
   }
 }
 
 pub fn Sterilizer.open(edit self, door: Door) {
   if @door_lock(door) is some(reason) { fail reason }
   @open_door = door
+  if door is :dirty { @cycle = none }  // The chamber is no longer clean.
 }
 
 pub fn Sterilizer.close(edit self, door: Door) {
@@ -55,4 +75,26 @@ pub fn Sterilizer.take_out(edit self) -> Load {
   load = @load.take() else fail Refusal.empty
   @chamber.reset_load_probe()
   load
+}
+
+// ## Cycles
+
+pub fn Sterilizer.start(edit self, program: Program) {
+  if @is_running() { fail Refusal.running }
+  if @open_door is not none { fail Refusal.door_open }
+  load = @load else fail Refusal.empty
+  if @holds_passed_load() { fail Refusal.passed_load_inside }
+  if not program.suits(load.kind) { fail Refusal.wrong_program }
+  @cycle = Cycle(program, load)
+}
+
+pub fn Sterilizer.abort(edit self) {
+  reading = @reading()
+  edit cycle = @cycle else fail Refusal.not_running
+  cycle.abort(reading)
+}
+
+pub fn Sterilizer.run_one_second(edit self) {
+  @chamber.run_one_second(@cycle?.valves() else :vent, @load)
+  if edit @cycle is some(cycle) and cycle.is_running() { cycle.observe(@chamber.read()) }
 }

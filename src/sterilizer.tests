@@ -1,4 +1,34 @@
 const gowns = Load { label: "gowns", kind: :textiles, kg: 10 }
+const saline = Load { label: "saline", kind: :liquid, kg: 20 }
+
+fn loaded(load: Load) -> Sterilizer {
+  var machine = Sterilizer()
+  machine.open(:dirty)
+  machine.put_in(load)
+  machine.close(:dirty)
+  machine
+}
+
+fn Sterilizer.run_for(edit self, seconds: Int) {
+  for _ in 0..seconds { @run_one_second() }
+}
+
+fn Sterilizer.run_until(edit self, phase: cycles.Phase) {
+  for _ in 0..10_000 {
+    if @cycle?.phase == phase { return }
+    @run_one_second()
+  }
+
+  panic("the cycle never reached that phase")
+}
+
+fn Sterilizer.run_cycle(edit self, program: Program) -> Cycle {
+  @start(program)
+  @run_until(:done)
+  @cycle else panic("it has just run")
+}
+
+fn reason_of(cycle: Cycle) -> programs.Reason? { cycle.failure?.reason }
 
 test "the clean door is locked until a cycle has passed" {
   var machine = Sterilizer()
@@ -30,4 +60,96 @@ test "a load goes in and out through an open door, one at a time" {
   machine.open(:dirty)
   expect machine.take_out() == gowns
   expect machine.load is none
+}
+
+test "a cycle needs shut doors, a load and a program that suits it" {
+  var machine = Sterilizer()
+  expect machine.start(:solid_134) fails :empty
+  machine.open(:dirty)
+  machine.put_in(saline)
+  expect machine.start(:liquid_121) fails :door_open
+  machine.close(:dirty)
+  expect machine.start(:solid_121) fails :wrong_program
+  machine.start(:liquid_121)
+  expect machine.start(:liquid_121) fails :running
+
+  machine = loaded(gowns)
+  expect machine.start(:liquid_121) fails :wrong_program
+}
+
+test "ordinary loads pass" {
+  program = each(Program.all)
+  kind = each(loads.LoadKind.all)
+  if not program.suits(kind) { return }
+  var machine = loaded(Load { label: "x", kind, kg: each(1, 10, 50) })
+  cycle = machine.run_cycle(program)
+  expect reason_of(cycle) is none
+  expect cycle.hold?.seconds == program.hold_seconds
+}
+
+test "a denser load starts its hold later" {
+  var light = loaded(gowns), dense = loaded(Load { ..gowns, kg: 50 })
+  light_start = light.run_cycle(:solid_134).hold?.start else panic("it passes")
+  dense_start = dense.run_cycle(:solid_134).hold?.start else panic("it passes")
+  expect dense_start > light_start + 60
+}
+
+test "the densest textiles and liquids never heat through" {
+  (load, program) = each((gowns, Program.solid_134), (saline, Program.liquid_121))
+  var machine = loaded(Load { ..load, kg: 100 })
+  expect reason_of(machine.run_cycle(program)) == :cold_load
+}
+
+test "a passed load leaves on the clean side, which locks again once the dirty door has opened" {
+  var machine = loaded(gowns)
+  expect machine.run_cycle(:solid_134).has_passed()
+  expect machine.open(:dirty) fails :passed_load_inside
+  expect machine.start(:solid_134) fails :passed_load_inside
+
+  machine.open(:clean)
+  expect machine.take_out() == gowns
+  expect machine.put_in(gowns) fails :wrong_door
+  expect machine.open(:dirty) fails :other_door_open
+  machine.close(:clean)
+
+  machine.open(:dirty)
+  machine.close(:dirty)
+  expect machine.open(:clean) fails :not_passed
+}
+
+test "a failed load can go back to the dirty side, or through another cycle" {
+  var machine = loaded(gowns)
+  machine.start(:solid_134)
+  machine.run_until(:holding)
+  machine.abort()
+  machine.run_until(:done)
+  expect machine.open(:clean) fails :not_passed
+  expect machine.door_lock(:dirty) is none
+  expect machine.run_cycle(:solid_134).has_passed()
+}
+
+test "no door opens during a cycle" {
+  door = each(Door.all)
+  var machine = loaded(gowns)
+  machine.start(:solid_134)
+  expect machine.open(door) fails :running
+  machine.run_until(each(cycles.Phase.steaming, cycles.Phase.holding))
+  expect machine.open(door) fails :under_pressure
+}
+
+test "a liquid has to cool to 80 °C, whether it passed or failed" {
+  door = each(Door.all)
+  var machine = loaded(saline)
+  machine.start(:liquid_121)
+  machine.run_until(:holding)
+  if door is :dirty { machine.abort() }
+  machine.run_until(:done)
+  expect machine.reading().load > 85
+
+  while machine.reading().load > 80 {
+    expect machine.open(door) fails :liquid_too_hot
+    machine.run_one_second()
+  }
+
+  machine.open(door)
 }
