@@ -15,8 +15,9 @@ pub fn run(edit state: State, command: Command) -> Text {
     :close(door) => state.machine.close(door)
     :load(load) => state.machine.put_in(load)
     :unload => return "OK {json.encode(state.machine.take_out())}"
-    :start(program) => state.machine.start(program)
+    :start(program) => return "OK {state.machine.start(program)}"
     :abort => state.machine.abort()
+    :record(cycle) => return "OK {json.encode(state.record(cycle))}"
     :advance(seconds) => state.advance(seconds)
   }
 
@@ -27,6 +28,7 @@ type DoorStatus = open | unlocked | locked
 
 data Status is Json {
   clock: Size,
+  cycle: Size?,
   phase: Phase?,
   dirty_door: DoorStatus,
   clean_door: DoorStatus,
@@ -38,6 +40,7 @@ fn status_of(state: State) -> Status {
   machine = state.machine
   Status {
     clock: state.clock,
+    cycle: machine.cycle?.number,
     phase: machine.cycle?.phase,
     dirty_door: door_status(machine, :dirty),
     clean_door: door_status(machine, :clean),

@@ -40,19 +40,27 @@ pub Hold is Json
 pub data Failure { reason: Reason, second: Size, phase: Phase, gauges: Reading }
 pub Failure is Json
 
+// The moment that a cycle moved on to a phase.
+pub data Step { second: Size, phase: Phase, gauges: Reading }
+pub Step is Json
+
 // Its times are in seconds since it started.
 pub type Cycle {
+  pub readonly number: Size,
   pub readonly program: Program,
   pub readonly load: Load,
   pub readonly phase: Phase = :pumping,
   pub readonly elapsed: Size = 0,
   pub readonly hold: Hold? = none,
   pub readonly failure: Failure? = none,
+  pub readonly steps: List<Step> = [],
   phase_start: Size = 0,
   pulses_done: Size = 0,
 }
 
-pub fn Cycle.new(program: Program, take load: Load) -> Cycle { Cycle { program, load } }
+pub fn Cycle.new(number: Size, program: Program, take load: Load) -> Cycle {
+  Cycle { number, program, load }
+}
 
 pub fn Cycle.is_running(self) -> Bool { @phase is not :done }
 
@@ -75,7 +83,7 @@ pub fn Cycle.observe(edit self, reading: Reading) {
   @elapsed += 1
   match @decide(reading) {
     :stay => {}
-    :enter(phase) => @enter(phase)
+    :enter(phase) => @enter(phase, reading)
     :count_toward_hold => @count_toward_hold(reading)
     :give_up(reason) => @give_up(reason, reading)
   }
@@ -152,10 +160,11 @@ fn has_reached(reading: Reading, target: Kpa) -> Bool {
 
 // ## Acting
 
-fn Cycle.enter(edit self, phase: Phase) {
+fn Cycle.enter(edit self, phase: Phase, reading: Reading) {
   if @phase is :steaming { @pulses_done += 1 }
   @phase = phase
   @phase_start = @elapsed
+  @steps.push(Step { second: @elapsed, phase, gauges: reading })
 }
 
 fn Cycle.count_toward_hold(edit self, reading: Reading) {
@@ -167,7 +176,7 @@ fn Cycle.count_toward_hold(edit self, reading: Reading) {
       hottest: reading.hottest(),
     }
 
-    return @enter(:holding)
+    return @enter(:holding, reading)
   }
 
   seconds = hold.seconds + 1
@@ -178,15 +187,15 @@ fn Cycle.count_toward_hold(edit self, reading: Reading) {
     hottest: max(hold.hottest, reading.hottest()),
   }
 
-  if seconds >= @program.hold_seconds { @wind_down() }
+  if seconds >= @program.hold_seconds { @wind_down(reading) }
 }
 
 fn Cycle.give_up(edit self, reason: Reason, reading: Reading) {
   if @failure is not none { return }
   @failure = Failure { reason, second: @elapsed, phase: @phase, gauges: reading }
-  if @phase is not :drying | :cooling | :venting { @wind_down() }
+  if @phase is not :drying | :cooling | :venting { @wind_down(reading) }
 }
 
-fn Cycle.wind_down(edit self) {
-  @enter(if @program.is_for_liquids { :cooling } else { :drying })
+fn Cycle.wind_down(edit self, reading: Reading) {
+  @enter(if @program.is_for_liquids { :cooling } else { :drying }, reading)
 }

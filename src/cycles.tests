@@ -4,7 +4,7 @@ const good = Reading { pressure: 317.8, saturation: 135.5, chamber: 135.5, drain
 const vented = Reading { pressure: 101.3, saturation: 99.97, chamber: 40, drain: 20, load: 60 }
 
 fn started() -> Cycle {
-  Cycle(:solid_134, Load { label: "tray", kind: :instruments, kg: 5 })
+  Cycle(1, :solid_134, Load { label: "tray", kind: :instruments, kg: 5 })
 }
 
 fn Cycle.feed(edit self, seconds: Int, reading: Reading) {

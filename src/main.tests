@@ -30,6 +30,22 @@ test "clients share one sterilizer" {
   })
 }
 
+test "tracking software runs a cycle, reads its record and releases the load" {
+  with_server(() => {
+    load("tray-7 instruments 12")
+    expect send("tracker", "START solid_134") == "OK 1"
+    expect send("tracker", "RECORD 1") == "ERR running"
+    expect send("tracker", "STATUS").contains(`"cycle":1,"phase":"pumping"`)
+    expect send("tracker", "ADVANCE 3600") == "OK"
+    expect send("tracker", "RECORD 1").starts_with(`OK {"cycle":1,"outcome":"passed","program"`)
+    expect send("tracker", "RECORD 2") == "ERR no_such_cycle"
+
+    expect send("porter", "OPEN dirty") == "ERR passed_load_inside"
+    expect send("nurse", "OPEN clean") == "OK"
+    expect send("nurse", "UNLOAD") == `OK {"label":"tray-7","kind":"instruments","kg":12}`
+  })
+}
+
 test "when clients load at once, only one load goes in" {
   with_server(() => {
     expect send("porter", "OPEN dirty") == "OK"
@@ -63,7 +79,7 @@ test "a cycle doesn't start as a door opens" {
       only: [],
       () => tasks.map(["OPEN dirty", "START solid_134"], command => send(command, command)),
     )
-    expect replies == ["OK", "ERR door_open"] or replies == ["ERR running", "OK"]
+    expect replies == ["OK", "ERR door_open"] or replies == ["ERR running", "OK 1"]
   })
 }
 

@@ -15,6 +15,7 @@ pub type Command =
   | unload
   | start(Program)
   | abort
+  | record(cycle: Int)
   | advance(Seconds)
 
 pub fn parse(line: [u8]) -> Command {
@@ -33,6 +34,7 @@ fn parse_command(verb: Str, arguments: [Str]) -> Command? {
     "UNLOAD" => without_arguments(:unload, arguments)
     "START" => :start(try Program.from_name(try only(arguments)))
     "ABORT" => without_arguments(:abort, arguments)
+    "RECORD" => :record(try parse_whole_number(arguments))
     "ADVANCE" => :advance(try Seconds.of(try parse_whole_number(arguments)))
     else => fail Refusal.unknown_command
   }

@@ -15,3 +15,5 @@ pub type Refusal =
   | door_open
   | wrong_program
   | not_running
+  | no_such_cycle
+  | expired

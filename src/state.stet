@@ -1,22 +1,39 @@
 // The state that all connections share. A change runs on a draft, so a command that's refused
 // leaves the state as it was.
-import shared_state { SharedState, Visitor }
+import shared_state { SharedState, Table, Visitor }
+import ./records { Record }
+import ./refusal { Refusal }
 import ./sterilizer { Sterilizer }
+
+const max_records = 10_000  // Older ones are dropped.
 
 pub shared port Shared = SharedState<State>
 
 pub type State {
   pub machine: Sterilizer = Sterilizer(),
   pub readonly clock: Size = 0,  // The simulated seconds since the server started.
+  records: Table<Int, Record> = Table(),
 }
 
-fn State.visit_tables(edit self, edit _visitor: Visitor) {}
+fn State.visit_tables(edit self, edit visitor: Visitor) { @records.visit(edit visitor) }
 
 pub fn new() -> SharedState<State> { shared_state.new(State {}, State.visit_tables) }
 
 pub fn State.advance(edit self, seconds: Size) {
   for _ in 0..seconds {
+    was_running = @machine.is_running()
     @clock += 1
     @machine.run_one_second()
+    if was_running and @machine.cycle is some(cycle) and not cycle.is_running() {
+      @records.put(cycle.number, records.of(cycle, @clock))
+      @records.remove(cycle.number - max_records)
+    }
   }
+}
+
+pub fn State.record(self, number: Int) -> Record {
+  if @records.get(number) is some(record) { return record }
+  latest = @machine.cycles_started
+  if not (1 <= number <= latest) { fail Refusal.no_such_cycle }
+  fail if number == latest { Refusal.running } else { Refusal.expired }
 }

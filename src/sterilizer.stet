@@ -15,6 +15,7 @@ pub type Sterilizer {
   pub readonly open_door: Door? = none,  // One field, so that both doors can't be open.
   pub readonly load: Load? = none,
   pub readonly cycle: Cycle? = none,  // The latest one since the dirty door was last open.
+  pub readonly cycles_started: Size = 0,
   chamber: Chamber = Chamber(),
 }
 
@@ -79,13 +80,16 @@ pub fn Sterilizer.take_out(edit self) -> Load {
 
 // ## Cycles
 
-pub fn Sterilizer.start(edit self, program: Program) {
+// Returns the new cycle's number.
+pub fn Sterilizer.start(edit self, program: Program) -> Size {
   if @is_running() { fail Refusal.running }
   if @open_door is not none { fail Refusal.door_open }
   load = @load else fail Refusal.empty
   if @holds_passed_load() { fail Refusal.passed_load_inside }
   if not program.suits(load.kind) { fail Refusal.wrong_program }
-  @cycle = Cycle(program, load)
+  @cycles_started += 1
+  @cycle = Cycle(@cycles_started, program, load)
+  @cycles_started
 }
 
 pub fn Sterilizer.abort(edit self) {

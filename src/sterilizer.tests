@@ -23,7 +23,7 @@ fn Sterilizer.run_until(edit self, phase: cycles.Phase) {
 }
 
 fn Sterilizer.run_cycle(edit self, program: Program) -> Cycle {
-  @start(program)
+  _ = @start(program)
   @run_until(:done)
   @cycle else panic("it has just run")
 }
@@ -70,7 +70,7 @@ test "a cycle needs shut doors, a load and a program that suits it" {
   expect machine.start(:liquid_121) fails :door_open
   machine.close(:dirty)
   expect machine.start(:solid_121) fails :wrong_program
-  machine.start(:liquid_121)
+  _ = machine.start(:liquid_121)
   expect machine.start(:liquid_121) fails :running
 
   machine = loaded(gowns)
@@ -119,7 +119,7 @@ test "a passed load leaves on the clean side, which locks again once the dirty d
 
 test "a failed load can go back to the dirty side, or through another cycle" {
   var machine = loaded(gowns)
-  machine.start(:solid_134)
+  _ = machine.start(:solid_134)
   machine.run_until(:holding)
   machine.abort()
   machine.run_until(:done)
@@ -131,7 +131,7 @@ test "a failed load can go back to the dirty side, or through another cycle" {
 test "no door opens during a cycle" {
   door = each(Door.all)
   var machine = loaded(gowns)
-  machine.start(:solid_134)
+  _ = machine.start(:solid_134)
   expect machine.open(door) fails :running
   machine.run_until(each(cycles.Phase.steaming, cycles.Phase.holding))
   expect machine.open(door) fails :under_pressure
@@ -140,7 +140,7 @@ test "no door opens during a cycle" {
 test "a liquid has to cool to 80 °C, whether it passed or failed" {
   door = each(Door.all)
   var machine = loaded(saline)
-  machine.start(:liquid_121)
+  _ = machine.start(:liquid_121)
   machine.run_until(:holding)
   if door is :dirty { machine.abort() }
   machine.run_until(:done)

@@ -1,0 +1,37 @@
+// What the tracking software is told about a cycle that has ended.
+import json { Json }
+import ./cycles { Cycle, Failure, Hold, Step }
+import ./loads { Load }
+import ./programs { Program }
+
+pub type Outcome = passed | failed
+
+pub data Record {
+  cycle: Size,
+  outcome: Outcome,
+  failure: Failure?,
+  program: Program,
+  load: Load,
+  started_at: Size,  // By the simulated clock. The other times count from here.
+  seconds: Size,
+  hold: Hold?,
+  steps: List<Step>,
+}
+
+pub Record is Json
+
+pub fn of(cycle: Cycle, ended_at: Size) -> Record {
+  require not cycle.is_running()
+
+  Record {
+    cycle: cycle.number,
+    outcome: if cycle.has_passed() { :passed } else { :failed },
+    failure: cycle.failure,
+    program: cycle.program,
+    load: cycle.load,
+    started_at: ended_at - cycle.elapsed,
+    seconds: cycle.elapsed,
+    hold: cycle.hold,
+    steps: cycle.steps,
+  }
+}
