@@ -3,14 +3,14 @@
 // So wherever there's air, a probe is colder than the total pressure suggests.
 //
 // Pressures are in kPa, temperatures are in °C, and rates are per second.
+import ./conditions { Conditions, Setting }
 import ./gauges { Celsius, Kpa, Reading }
 import ./loads { Load }
 
 const atmosphere = F64(gauges.atmosphere)
 const room_temperature = 20.0
 const room_vapor_pressure = 2.34  // Steam thinner than this has nothing to condense on.
-const supply_pressure = 400.0
-const pump_limit = 3.0  // The deepest vacuum that the pump can pull.
+const pump_limit = 3.0            // The deepest vacuum that the pump can pull.
 
 // The share of a pressure difference that flows through each valve.
 const pump_rate = 0.03
@@ -35,6 +35,7 @@ pub type Valves =
   | vent
 
 pub type Chamber {
+  pub readonly conditions: Conditions = Conditions {},
   air: F64 = atmosphere,
   steam: F64 = 0.0,
   air_in_load: F64 = atmosphere,
@@ -55,12 +56,15 @@ pub fn Chamber.read(self) -> Reading {
   }
 }
 
+pub fn Chamber.set(edit self, setting: Setting) { @conditions.apply(setting) }
+
 // A new load is at room temperature, and so is the probe once its load has gone.
 pub fn Chamber.reset_load_probe(edit self) { @load_probe = room_temperature }
 
 pub fn Chamber.run_one_second(edit self, valves: Valves, load: Load?) {
   @condense_on_walls(if valves is :cool(_) { cooled_wall_rate } else { wall_rate })
   if load is some(contents) { @exchange_heat(contents) }
+  @exchange_with_room(F64(@conditions.leak) / 60.0 / atmosphere, load)
   @flow(valves, load)
   @air_in_load = max(@air_in_load, @air)
   @update_bare_probes()
@@ -74,7 +78,12 @@ fn Chamber.flow(edit self, valves: Valves, load: Load?) {
   pressure = @pressure()
   match valves {
     :pump => if pressure > pump_limit { @let_out(pump_rate * (pressure - pump_limit), load) }
-    :steam(target) => @steam += inflow(steam_rate, supply_pressure, pressure, target)
+    :steam(target) => {
+      amount = inflow(steam_rate, F64(@conditions.steam_pressure), pressure, target)
+      air_share = F64(@conditions.steam_air) / 100.0
+      @air += amount * air_share
+      @steam += amount * (1.0 - air_share)
+    }
     :cool(target) => @air += inflow(air_rate, F64(target), pressure, target)
     :vent => @exchange_with_room(air_rate, load)
   }
@@ -122,7 +131,8 @@ fn Chamber.exchange_heat(edit self, load: Load) {
 fn Chamber.update_bare_probes(edit self) {
   steam_share = @steam / @pressure()
   steam_in_drain = @pressure() * steam_share.powi(drain_concentration)
-  @chamber_probe += probe_rate * (temperature_under(@steam) - @chamber_probe)
+  superheat = F64(@conditions.superheat) * steam_share  // The drain is wet, so it has none.
+  @chamber_probe += probe_rate * (temperature_under(@steam) + superheat - @chamber_probe)
   @drain_probe += probe_rate * (temperature_under(steam_in_drain) - @drain_probe)
 }
 

@@ -76,3 +76,11 @@ test "venting returns to the room's pressure from either side" {
   chamber.run_for(600, :vent)
   expect (chamber.read().pressure - gauges.atmosphere).abs() < 0.2
 }
+
+test "a leak raises a deep vacuum by about its rate" {
+  var chamber = Chamber()
+  chamber.run_for(600, :pump)
+  chamber.set(:leak(2))
+  chamber.run_for(60, :steam(0))  // This leaves the chamber sealed.
+  expect chamber.read().pressure == 4.9
+}

@@ -1,5 +1,6 @@
 // Carries out each command, and words its reply. Nothing here waits.
 import json { Json }
+import ./conditions { Conditions }
 import ./cycles { Phase }
 import ./gauges { Reading }
 import ./loads { Load }
@@ -18,6 +19,7 @@ pub fn run(edit state: State, command: Command) -> Text {
     :start(program) => return "OK {state.machine.start(program)}"
     :abort => state.machine.abort()
     :record(cycle) => return "OK {json.encode(state.record(cycle))}"
+    :set(setting) => state.machine.set(setting)
     :advance(seconds) => state.advance(seconds)
   }
 
@@ -34,6 +36,7 @@ data Status is Json {
   clean_door: DoorStatus,
   load: Load?,
   gauges: Reading,
+  conditions: Conditions,
 }
 
 fn status_of(state: State) -> Status {
@@ -46,6 +49,7 @@ fn status_of(state: State) -> Status {
     clean_door: door_status(machine, :clean),
     load: machine.load,
     gauges: machine.reading(),
+    conditions: machine.conditions(),
   }
 }
 

@@ -46,6 +46,20 @@ test "tracking software runs a cycle, reads its record and releases the load" {
   })
 }
 
+test "a leak fails the cycle, and its load goes back to the dirty side" {
+  with_server(() => {
+    load("gowns textiles 10")
+    expect send("tester", "SET leak 5") == "OK"
+    expect send("tester", "STATUS").contains(`"leak":5.00`)
+    expect send("tracker", "START solid_134") == "OK 1"
+    expect send("tester", "ADVANCE 3600") == "OK"
+    expect send("tracker", "RECORD 1")
+      .contains(`"outcome":"failed","failure":{"reason":"trapped_air"`)
+    expect send("nurse", "OPEN clean") == "ERR not_passed"
+    expect send("porter", "OPEN dirty") == "OK"
+  })
+}
+
 test "when clients load at once, only one load goes in" {
   with_server(() => {
     expect send("porter", "OPEN dirty") == "OK"

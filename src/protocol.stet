@@ -1,4 +1,6 @@
 // Parses a line into a command.
+import ./conditions { Amount, Leak, Percent, Setting, Superheat, SupplyPressure }
+import ./gauges { Celsius, Kpa }
 import ./loads { Kilograms, Label, Load, LoadKind }
 import ./programs { Program }
 import ./refusal { Refusal }
@@ -16,6 +18,7 @@ pub type Command =
   | start(Program)
   | abort
   | record(cycle: Int)
+  | set(Setting)
   | advance(Seconds)
 
 pub fn parse(line: [u8]) -> Command {
@@ -35,6 +38,7 @@ fn parse_command(verb: Str, arguments: [Str]) -> Command? {
     "START" => :start(try Program.from_name(try only(arguments)))
     "ABORT" => without_arguments(:abort, arguments)
     "RECORD" => :record(try parse_whole_number(arguments))
+    "SET" => :set(try parse_setting(arguments))
     "ADVANCE" => :advance(try Seconds.of(try parse_whole_number(arguments)))
     else => fail Refusal.unknown_command
   }
@@ -57,5 +61,15 @@ fn parse_load(arguments: [Str]) -> Load? {
     label: try Label.of(label),
     kind: try LoadKind.from_name(kind),
     kg: try Kilograms.of(try kg.parse_digits(10)),
+  }
+}
+
+fn parse_setting(arguments: [Str]) -> Setting? {
+  match arguments {
+    ["leak", value] => :leak(try Leak.of(try Amount.read(value)))
+    ["steam_pressure", value] => :steam_pressure(try SupplyPressure.of(try Kpa.read(value)))
+    ["steam_air", value] => :steam_air(try Percent.of(try Amount.read(value)))
+    ["superheat", value] => :superheat(try Superheat.of(try Celsius.read(value)))
+    else => none
   }
 }

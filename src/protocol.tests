@@ -24,3 +24,23 @@ expect parse("START liquid_121") == :start(:liquid_121)
 expect parse("START warm") fails :bad_argument
 expect parse("ADVANCE 86400") == :advance(86_400)
 expect parse("ADVANCE 86401") fails :bad_argument
+
+expect parse("SET leak 0.13") == :set(:leak(0.13))
+expect parse("SET steam_pressure 600") == :set(:steam_pressure(600))
+expect parse("SET steam_air 3.5") == :set(:steam_air(3.5))
+expect parse("SET superheat 0") == :set(:superheat(0))
+
+test "a setting has to be a number in its range" {
+  setting = each(
+    "leak",
+    "leak -1",
+    "leak NaN",
+    "leak 0.001",
+    "leak 1000.01",
+    "steam_pressure 600.1",
+    "steam_air 101",
+    "superheat 101",
+    "rust 1",
+  )
+  expect parse("SET {setting}") fails :bad_argument
+}

@@ -1,5 +1,6 @@
 // The whole machine, and the interlocks on its doors. Other modules can't write its fields.
 import ./chamber { Chamber }
+import ./conditions { Conditions, Setting }
 import ./cycles { Cycle }
 import ./gauges { Celsius, Kpa, Reading }
 import ./loads { Load }
@@ -22,6 +23,10 @@ pub type Sterilizer {
 pub fn Sterilizer.new() -> Sterilizer { Sterilizer {} }
 
 pub fn Sterilizer.reading(self) -> Reading { @chamber.read() }
+
+pub fn Sterilizer.conditions(self) -> Conditions { @chamber.conditions }
+
+pub fn Sterilizer.set(edit self, setting: Setting) { @chamber.set(setting) }
 
 pub fn Sterilizer.is_running(self) -> Bool { @cycle is some(cycle) and cycle.is_running() }
 

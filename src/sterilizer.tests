@@ -28,6 +28,11 @@ fn Sterilizer.run_cycle(edit self, program: Program) -> Cycle {
   @cycle else panic("it has just run")
 }
 
+fn Sterilizer.repair(edit self) {
+  settings: List<Setting> = [:leak(0), :steam_pressure(400), :steam_air(0), :superheat(0)]
+  for setting in settings { @set(setting) }
+}
+
 fn reason_of(cycle: Cycle) -> programs.Reason? { cycle.failure?.reason }
 
 test "the clean door is locked until a cycle has passed" {
@@ -152,4 +157,70 @@ test "a liquid has to cool to 80 °C, whether it passed or failed" {
   }
 
   machine.open(door)
+}
+
+test "a fault that's there from the start fails the cycle for its own reason" {
+  faults: List<(Setting, programs.Reason)> = [
+    (:leak(5), :trapped_air),
+    (:leak(30), :no_vacuum),
+    (:steam_pressure(0), :weak_steam),
+    (:steam_pressure(200), :weak_steam),
+    (:steam_air(1), :trapped_air),
+    (:superheat(1.2), :superheated),
+    (:superheat(20), :superheated),
+  ]
+  (setting, reason) = each(faults)
+  var machine = loaded(gowns)
+  machine.set(setting)
+  cycle = machine.run_cycle(each(Program.solid_134, Program.solid_121))
+  expect reason_of(cycle) == reason and cycle.hold is none
+  expect machine.open(:clean) fails :not_passed
+  machine.open(:dirty)
+}
+
+test "a small fault is tolerated" {
+  var machine = loaded(gowns)
+  machine.set(
+    each(
+      Setting.leak(0.13),
+      Setting.steam_pressure(350),
+      Setting.steam_pressure(600),
+      Setting.superheat(0.5),
+    )
+  )
+  expect machine.run_cycle(each(Program.solid_134, Program.solid_121)).has_passed()
+}
+
+test "a fault in the hold breaks it, even if it's put right" {
+  faults: List<(Setting, programs.Reason)> = [
+    (:steam_pressure(0), :too_cold),
+    (:steam_air(10), :trapped_air),
+    (:superheat(1.2), :superheated),
+    (:superheat(20), :too_hot),
+  ]
+  (setting, reason) = each(faults)
+  var machine = loaded(gowns)
+  _ = machine.start(:solid_134)
+  machine.run_until(:holding)
+  machine.run_for(60)
+  machine.set(setting)
+  machine.run_until(:drying)
+  machine.repair()
+  machine.run_until(:done)
+
+  expect machine.cycle?.failure is some(failure)
+    and failure.reason == reason
+    and failure.phase == :holding
+  expect machine.open(:clean) fails :not_passed
+}
+
+test "a leak while drying fails a cycle whose hold was good" {
+  var machine = loaded(gowns)
+  _ = machine.start(:solid_134)
+  machine.run_until(:drying)
+  machine.set(:leak(30))
+  machine.run_until(:done)
+  expect machine.cycle?.failure is some(failure)
+    and failure.reason == :no_vacuum
+    and failure.phase == :drying
 }
