@@ -1,12 +1,15 @@
 // These tests run the real main on a simulated network and clock.
+import json
 import tasks
-import server/scenarios { checkpoint, send_sigterm, write_bytes }
+import server/scenarios { checkpoint, send_sigterm, wait, write_bytes }
 
 with scenarios
 
-fn with_server(scenario: fn()) {
-  scenarios.run(main, settings: ["--listen", "127.0.0.1:8090"], scenario)
+fn with_server_at(speed: Int, scenario: fn()) {
+  scenarios.run(main, settings: ["--listen", "127.0.0.1:8090", "--speed", "{speed}"], scenario)
 }
+
+fn with_server(scenario: fn()) { with_server_at(0, scenario) }
 
 // Sends a command on the named connection, which stays open, and returns the reply.
 fn send(connection: Str, command: Str) -> Text {
@@ -17,6 +20,10 @@ fn load(description: Str) {
   for command in ["OPEN dirty", "LOAD {description}", "CLOSE dirty"] {
     expect send("porter", command) == "OK"
   }
+}
+
+fn simulated_clock() -> Int {
+  json.parse(send("tracker", "STATUS").trim_prefix("OK ")).at("clock").int()
 }
 
 test "clients share one sterilizer" {
@@ -97,6 +104,35 @@ test "a cycle doesn't start as a door opens" {
   })
 }
 
+test "the clock keeps real time by default, and ADVANCE adds to it" {
+  scenarios.run(main, settings: ["--listen", "127.0.0.1:8090"], () => {
+    wait(10.2s)
+    expect simulated_clock() == 10
+    expect send("tester", "ADVANCE 100") == "OK"
+    wait(5s)
+    expect simulated_clock() == 115
+  })
+}
+
+test "at speed 0 the clock stands still" {
+  with_server(() => {
+    wait(1m)
+    expect simulated_clock() == 0
+  })
+}
+
+test "a cycle goes on by itself after its client has gone" {
+  with_server_at(100, () => {
+    load("tray instruments 5")
+    expect send("starter", "START solid_134") == "OK 1"
+    scenarios.close("starter")
+    wait(5s)
+    expect send("tracker", "RECORD 1") == "ERR running"
+    wait(10s)
+    expect send("tracker", "RECORD 1").contains(`"outcome":"passed"`)
+  })
+}
+
 test "a bad argument leaves the connection open, and an unknown command closes it" {
   with_server(() => {
     reply = write_bytes("stranger", "OPEN side\nHELLO\nOPEN dirty\n", 1s)
@@ -114,7 +150,7 @@ test "a line may have 1,024 bytes" {
 }
 
 test "a shutdown doesn't wait for an idle client" {
-  with_server(() => {
+  with_server_at(1, () => {
     expect send("client", "OPEN dirty") == "OK"
     since = checkpoint()
     send_sigterm()
