@@ -44,7 +44,7 @@ fn status_of(state: State) -> Status {
   Status {
     clock: state.clock,
     cycle: machine.cycle?.number,
-    phase: machine.cycle?.phase,
+    phase: machine.cycle?.phase(),
     dirty_door: door_status(machine, :dirty),
     clean_door: door_status(machine, :clean),
     load: machine.load,

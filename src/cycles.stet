@@ -44,30 +44,77 @@ pub Failure is Json
 pub data Step { second: Size, phase: Phase, gauges: Reading }
 pub Step is Json
 
+type Progress {
+  phase: Phase = :pumping,
+  phase_start: Size = 0,
+  pulses_done: Size = 0,
+  steps: List<Step> = [],
+}
+
+fn Progress.move_to(edit self, phase: Phase, second: Size, reading: Reading) {
+  if phase == @phase { return }
+  if @phase is :steaming { @pulses_done += 1 }
+  @phase = phase
+  @phase_start = second
+  @steps.push(Step { second, phase, gauges: reading })
+}
+
 // Its times are in seconds since it started.
 pub type Cycle {
   pub readonly number: Size,
   pub readonly program: Program,
   pub readonly load: Load,
-  pub readonly phase: Phase = :pumping,
+  progress: Progress = Progress {},
   pub readonly elapsed: Size = 0,
   pub readonly hold: Hold? = none,
   pub readonly failure: Failure? = none,
-  pub readonly steps: List<Step> = [],
-  phase_start: Size = 0,
-  pulses_done: Size = 0,
+  pub readonly readings: ProofOnly<List<Reading>> = proof_only([]),  // The first is at second 1.
+}
+  claim @readings.size == @elapsed
+
+  // **The hold is unbroken.** Every reading in it was in range and saturated.
+  claim if @hold is some(hold) {
+    1 <= hold.start
+      and hold.start + hold.seconds <= @elapsed
+      and every second in hold.start..=hold.start + hold.seconds {
+        programs.is_sterilizing(@program, @readings[second - 1])
+      }
+  }
+
+  // **A cycle gets past its hold only by finishing it or by failing.**
+  claim match @progress.phase {
+    :pumping | :steaming | :heating | :equalizing => @hold is none and @failure is none
+    :holding => @hold is some(hold)
+      and hold.start + hold.seconds == @elapsed
+      and hold.seconds < full_hold(@program)
+      and @failure is none
+    :drying | :cooling | :venting | :done =>
+      @failure is not none or @hold?.seconds == full_hold(@program)
+  }
+
+  // **The first failure is final.**
+  claim every method {
+    if old @failure is not none { @failure == old @failure }
+  }
+
+pub spec fn full_hold(program: Program) -> Int {
+  if program is :solid_134 { 3 * 60 } else { 15 * 60 }
 }
 
 pub fn Cycle.new(number: Size, program: Program, take load: Load) -> Cycle {
   Cycle { number, program, load }
 }
 
-pub fn Cycle.is_running(self) -> Bool { @phase is not :done }
+pub fn Cycle.phase(self) -> Phase { @progress.phase }
 
-pub fn Cycle.has_passed(self) -> Bool { @phase is :done and @failure is none }
+pub fn Cycle.steps(self) -> [Step] { @progress.steps }
+
+pub fn Cycle.is_running(self) -> Bool { @phase() is not :done }
+
+pub fn Cycle.has_passed(self) -> Bool { @phase() is :done and @failure is none }
 
 pub fn Cycle.valves(self) -> Valves {
-  match @phase {
+  match @phase() {
     :pumping | :drying => :pump
     :steaming => :steam(@program.pulses().crest)
     :heating | :equalizing | :holding => :steam(@program.pressure)
@@ -79,19 +126,56 @@ pub fn Cycle.valves(self) -> Valves {
 // Moves the cycle on by one second, given the reading at the end of that second.
 pub fn Cycle.observe(edit self, reading: Reading) {
   require @is_running()
+  claim @readings == old @readings + [reading]
 
+  decision = @decide(reading)
+  wind_down = @wind_down_phase()
   @elapsed += 1
-  match @decide(reading) {
-    :stay => {}
-    :enter(phase) => @enter(phase, reading)
-    :count_toward_hold => @count_toward_hold(reading)
-    :give_up(reason) => @give_up(reason, reading)
+  @readings = proof_only(@readings + [reading])
+  next: Phase = match decision {
+    :stay => @progress.phase
+    :enter(phase) => phase
+    :count_toward_hold => {
+      hold = extended(@hold, @elapsed, reading)
+      @hold = hold
+      if hold.seconds < @program.hold_seconds { :holding } else { wind_down }
+    }
+    :give_up(reason) => {
+      @failure = Failure { reason, second: @elapsed, phase: @progress.phase, gauges: reading }
+      wind_down
+    }
   }
+
+  @progress.move_to(next, @elapsed, reading)
 }
 
 pub fn Cycle.abort(edit self, reading: Reading) {
+  claim succeeds == old @is_running()
+  claim if succeeds { @failure is not none and @is_running() }
+
   if not @is_running() { fail Refusal.not_running }
-  @give_up(:aborted, reading)
+  if @failure is not none { return }
+  wind_down = @wind_down_phase()
+  @failure = Failure { reason: :aborted, second: @elapsed, phase: @progress.phase, gauges: reading }
+  @progress.move_to(wind_down, @elapsed, reading)
+}
+
+// Where the cycle goes once its hold is over, or it has failed.
+fn Cycle.wind_down_phase(self) -> Phase {
+  if @phase() is :venting { :venting } else if @program.is_for_liquids { :cooling } else { :drying }
+}
+
+// Returns the hold with one more good reading, which starts it if it hasn't started.
+fn extended(so_far: Hold?, second: Size, reading: Reading) -> Hold {
+  coldest = reading.coldest()
+  hottest = reading.hottest()
+  hold = so_far else return Hold { start: second, seconds: 0, coldest, hottest }
+  Hold {
+    start: hold.start,
+    seconds: hold.seconds + 1,
+    coldest: min(hold.coldest, coldest),
+    hottest: max(hold.hottest, hottest),
+  }
 }
 
 // ## Deciding
@@ -100,10 +184,10 @@ type Decision = stay | enter(Phase) | count_toward_hold | give_up(Reason)
 
 fn Cycle.decide(self, reading: Reading) -> Decision {
   pulses = @program.pulses()
-  match @phase {
+  match @phase() {
     :pumping => @wait_for(reading.pressure <= pulses.trough, :steaming, pulse_limit, :no_vacuum)
     :steaming => {
-      next: Phase = if @pulses_done + 1 < pulses.count { :pumping } else { :heating }
+      next: Phase = if @progress.pulses_done + 1 < pulses.count { :pumping } else { :heating }
       @wait_for(has_reached(reading, pulses.crest), next, pulse_limit, :weak_steam)
     }
     :heating =>
@@ -152,50 +236,9 @@ fn Cycle.decide_while_drying(self, reading: Reading) -> Decision {
   if has_vacuum or @failure is not none { :enter(:venting) } else { :give_up(:no_vacuum) }
 }
 
-fn Cycle.seconds_in_phase(self) -> Int { @elapsed - @phase_start }
+// This includes the second that's being decided.
+fn Cycle.seconds_in_phase(self) -> Int { @elapsed + 1 - @progress.phase_start }
 
 fn has_reached(reading: Reading, target: Kpa) -> Bool {
   reading.pressure >= target - pressure_tolerance
-}
-
-// ## Acting
-
-fn Cycle.enter(edit self, phase: Phase, reading: Reading) {
-  if @phase is :steaming { @pulses_done += 1 }
-  @phase = phase
-  @phase_start = @elapsed
-  @steps.push(Step { second: @elapsed, phase, gauges: reading })
-}
-
-fn Cycle.count_toward_hold(edit self, reading: Reading) {
-  hold = @hold else {
-    @hold = Hold {
-      start: @elapsed,
-      seconds: 0,
-      coldest: reading.coldest(),
-      hottest: reading.hottest(),
-    }
-
-    return @enter(:holding, reading)
-  }
-
-  seconds = hold.seconds + 1
-  @hold = Hold {
-    ..hold,
-    seconds,
-    coldest: min(hold.coldest, reading.coldest()),
-    hottest: max(hold.hottest, reading.hottest()),
-  }
-
-  if seconds >= @program.hold_seconds { @wind_down(reading) }
-}
-
-fn Cycle.give_up(edit self, reason: Reason, reading: Reading) {
-  if @failure is not none { return }
-  @failure = Failure { reason, second: @elapsed, phase: @phase, gauges: reading }
-  if @phase is not :drying | :cooling | :venting { @wind_down(reading) }
-}
-
-fn Cycle.wind_down(edit self, reading: Reading) {
-  @enter(if @program.is_for_liquids { :cooling } else { :drying }, reading)
 }

@@ -23,13 +23,13 @@ fn at_pressure() -> Cycle {
     cycle.observe(Reading { ..vacuum, pressure: 119 })
   }
 
-  expect cycle.phase == :heating
+  expect cycle.phase() == :heating
   cycle.observe(good)
   cycle
 }
 
 fn Cycle.finish(edit self) {
-  while @phase is :drying { @observe(vacuum) }
+  while @phase() is :drying { @observe(vacuum) }
   @observe(vented)
   expect not @is_running()
 }
@@ -41,10 +41,10 @@ test "the hold is timed from when the coldest probe comes into range" {
 
   cycle.observe(Reading { ..good, load: 134 })
   cycle.feed(179, good)
-  expect cycle.phase == :holding
+  expect cycle.phase() == :holding
   cycle.observe(good)
   expect cycle.hold == Hold { start: 110, seconds: 180, coldest: 134, hottest: 135.5 }
-  expect cycle.phase == :drying and not cycle.has_passed()
+  expect cycle.phase() == :drying and not cycle.has_passed()
 
   cycle.finish()
   expect cycle.has_passed()

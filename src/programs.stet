@@ -43,6 +43,16 @@ pub type Reason =
 
 pub Reason is Json
 
+// What the hold asks of a reading. This shares no helper or limit with the code that it judges.
+pub spec fn is_sterilizing(program: Program, reading: Reading) -> Bool {
+  low: Celsius = if program is :solid_134 { 134 } else { 121 }
+  low <= reading.chamber <= low + 3
+    and low <= reading.drain <= low + 3
+    and low <= reading.load <= low + 3
+    and -1 <= reading.saturation - reading.chamber <= 1
+    and -1 <= reading.saturation - reading.drain <= 1
+}
+
 // Compares pressure with temperature. The load's probe is left out, since it lags in good steam.
 pub fn steam_fault(reading: Reading) -> Reason? {
   if reading.saturation - min(reading.chamber, reading.drain) > saturation_tolerance {
@@ -58,6 +68,8 @@ pub fn steam_fault(reading: Reading) -> Reason? {
 
 // Returns why a reading can't count toward the hold, or none if it can.
 pub fn Program.hold_fault(self, reading: Reading) -> Reason? {
+  claim (result is none) == is_sterilizing(self, reading)
+
   if reading.coldest() < @temperature { return :too_cold }
   if reading.hottest() > @temperature + band { return :too_hot }
   steam_fault(reading)

@@ -32,6 +32,6 @@ pub fn of(cycle: Cycle, ended_at: Size) -> Record {
     started_at: ended_at - cycle.elapsed,
     seconds: cycle.elapsed,
     hold: cycle.hold,
-    steps: cycle.steps,
+    steps: cycle.steps(),
   }
 }

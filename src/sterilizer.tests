@@ -15,7 +15,7 @@ fn Sterilizer.run_for(edit self, seconds: Int) {
 
 fn Sterilizer.run_until(edit self, phase: cycles.Phase) {
   for _ in 0..10_000 {
-    if @cycle?.phase == phase { return }
+    if @cycle?.phase() == phase { return }
     @run_one_second()
   }
 
