@@ -111,7 +111,12 @@ pub fn Cycle.steps(self) -> [Step] { @progress.steps }
 
 pub fn Cycle.is_running(self) -> Bool { @phase() is not :done }
 
-pub fn Cycle.has_passed(self) -> Bool { @phase() is :done and @failure is none }
+pub fn Cycle.has_passed(self) -> Bool {
+  claim result == (@progress.phase is :done and @failure is none)
+  claim if result { @hold?.seconds == full_hold(@program) }
+
+  not @is_running() and @failure is none
+}
 
 pub fn Cycle.valves(self) -> Valves {
   match @phase() {

@@ -23,6 +23,11 @@ pub Record is Json
 pub fn of(cycle: Cycle, ended_at: Size) -> Record {
   require not cycle.is_running()
 
+  // A record gives either a pass with a full hold, or the cycle's first failure.
+  claim result.failure == cycle.failure and result.hold == cycle.hold
+  claim (result.outcome is :passed) == (result.failure is none)
+  claim if result.outcome is :passed { result.hold?.seconds == cycles.full_hold(result.program) }
+
   Record {
     cycle: cycle.number,
     outcome: if cycle.has_passed() { :passed } else { :failed },

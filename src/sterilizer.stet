@@ -19,6 +19,49 @@ pub type Sterilizer {
   pub readonly cycles_started: Size = 0,
   chamber: Chamber = Chamber(),
 }
+  // **The clean door is open only after a pass,** and the dirty door cancels a pass.
+  claim if @open_door == :clean { @cycle is some(cycle) and cycle.has_passed() }
+  claim if @open_door == :dirty { @cycle is none }
+
+  // **The load inside is the one that went through the cycle.**
+  claim if @cycle is some(cycle) and @load is some(load) { load == cycle.load }
+
+  // **The doors stay shut, with the load inside, for the whole of a cycle.**
+  claim if @cycle is some(cycle) and cycle.phase() is not :done {
+    @open_door is none and @load is not none
+  }
+
+  // **A door opens only if both were shut, and it's safe to stand in front of.**
+  claim every method {
+    if @open_door is not none and @open_door != old @open_door {
+      old @open_door is none and is_safe_to_open(old self)
+    }
+  }
+
+  // **A load goes in on the dirty side, and comes out on the clean side exactly if it passed.**
+  claim every method {
+    if @load != old @load {
+      if old @load is none {
+        @open_door == :dirty
+      } else {
+        @load is none and @open_door == proper_door(old self)
+      }
+    }
+  }
+
+  // A passed load stays passed until it's out, so it can't be turned back to the dirty side.
+  claim every method {
+    if old @load is not none and proper_door(old self) is :clean { proper_door(self) is :clean }
+  }
+
+spec fn is_safe_to_open(machine: Sterilizer) -> Bool {
+  reading = machine.chamber.read()
+  99.3 <= reading.pressure <= 103.3 and (machine.load?.kind != :liquid or reading.load <= 80)
+}
+
+spec fn proper_door(machine: Sterilizer) -> Door {
+  if machine.cycle is some(cycle) and cycle.has_passed() { :clean } else { :dirty }
+}
 
 pub fn Sterilizer.new() -> Sterilizer { Sterilizer {} }
 
@@ -56,6 +99,16 @@ pub fn Sterilizer.door_lock(self, door: Door) -> Refusal? {
 }
 
 pub fn Sterilizer.open(edit self, door: Door) {
+  // **No load is trapped.** Once the machine is idle, shut and safe, its proper door opens.
+  claim if old @open_door is none
+      and not old @is_running()
+      and is_safe_to_open(old self)
+      and door == proper_door(old self) {
+    succeeds
+  }
+
+  claim if succeeds { @open_door == door }
+
   if @door_lock(door) is some(reason) { fail reason }
   @open_door = door
   if door is :dirty { @cycle = none }  // The chamber is no longer clean.
@@ -104,6 +157,11 @@ pub fn Sterilizer.abort(edit self) {
 }
 
 pub fn Sterilizer.run_one_second(edit self) {
+  // A running cycle misses no second, and is judged on what the gauges show.
+  claim if old @cycle is some(before) and before.is_running() {
+    @cycle is some(after) and after.readings == before.readings + [@chamber.read()]
+  }
+
   @chamber.run_one_second(@cycle?.valves() else :vent, @load)
   if edit @cycle is some(cycle) and cycle.is_running() { cycle.observe(@chamber.read()) }
 }
