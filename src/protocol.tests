@@ -44,3 +44,11 @@ test "a setting has to be a number in its range" {
   )
   expect parse("SET {setting}") fails :bad_argument
 }
+
+test "any line is either parsed or refused" (verb: u8, rest: List<u8>) {
+  verbs = ["", "OPEN ", "LOAD x liquid ", "START ", "RECORD ", "SET leak ", "ADVANCE "]
+  _ = parse(concat([verbs[Int(verb) % verbs.size], rest])) catch reason {
+    expect reason is :unknown_command | :bad_argument
+    return
+  }
+}

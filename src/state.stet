@@ -15,9 +15,11 @@ pub type State {
   records: Table<Int, Record> = Table(),
 }
 
+pub fn State.new() -> State { State {} }
+
 fn State.visit_tables(edit self, edit visitor: Visitor) { @records.visit(edit visitor) }
 
-pub fn new() -> SharedState<State> { shared_state.new(State {}, State.visit_tables) }
+pub fn new() -> SharedState<State> { shared_state.new(State(), State.visit_tables) }
 
 pub fn State.advance(edit self, seconds: Size) {
   for _ in 0..seconds {
