@@ -1,7 +1,7 @@
 # Notes
 
 ## Open questions about the spec
-- **Should records outlive the server?** The spec has the sterilizer return a record, and doesn't ask it to keep one. So nothing is saved, and the tracking software keeps the records.
+- **Should records outlive the server?** The spec has the sterilizer return a record, and doesn't ask it to save one. So nothing is saved, and cycle numbers start again after a restart.
 - **Does a broken hold start again?** Here it doesn't. The cycle fails.
 - **May a passed load go back out on the dirty side?** Here it may not, since its proper door is the clean one. Any other load can leave only on the dirty side.
 - **What is weak steam?** It could be a low supply pressure, air in the steam, or steam that's superheated. Tests can add each of them.
@@ -13,3 +13,18 @@
 4. No door opens under pressure or vacuum, or while a liquid load is too hot.
 5. A door stays shut for the whole of a cycle.
 6. A cycle that has failed stays failed, and its record gives the first reason.
+
+## Other rules
+- A failed load may be run again without being taken out. A passed one may not.
+- After its load is out, the clean door can be opened again until the dirty door has been. Opening the dirty door also clears `cycle` and `phase` from the status.
+- Opening a door that's open, closing one that's shut and aborting a cycle that has failed but is still winding down all succeed, and change nothing.
+- An abort fails a cycle until it's done, even after a complete hold.
+- Each half of a pulse may take 5 minutes, and heating may take 15. The load then has 10 minutes to come into range, or an hour if it's a liquid.
+- Bad steam fails a cycle from 15 seconds after it reaches its pressure, or from the start of the hold if that's sooner.
+- If one reading in the hold has several faults, the reason is the first of `too_cold`, `too_hot`, `trapped_air` and `superheated`.
+- Drying takes 5 minutes. If it doesn't end at 10 kPa or less, the cycle fails with `no_vacuum`, since a leak has drawn unfiltered air over the load.
+- A liquid is in sealed bottles, and doesn't boil away. It's cooled under air pressure to below 90 °C, so its cycle ends a little before its door unlocks.
+- A leak draws air in only under vacuum, so a small one doesn't fail a liquid cycle.
+- Conditions stay as they were set from one cycle to the next. A value may have two decimal places, or one for `steam_pressure`.
+- The latest 10,000 records are kept. A label may have 200 bytes, and a line 1,024.
+- A connection is closed after 2 hours of silence. A cycle goes on without its client.
