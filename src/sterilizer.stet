@@ -31,6 +31,15 @@ pub type Sterilizer {
     @open_door is none and @load is not none
   }
 
+  // Nothing drops or replaces a running cycle, which would unlock a door or lose its failure.
+  claim every method {
+    if old @cycle is some(before) and before.phase() is not :done {
+      @cycle is some(after)
+        and after.number == before.number
+        and (before.failure is none or after.failure == before.failure)
+    }
+  }
+
   // **A door opens only if both were shut, and it's safe to stand in front of.**
   claim every method {
     if @open_door is not none and @open_door != old @open_door {
