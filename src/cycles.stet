@@ -81,6 +81,14 @@ pub type Cycle {
       }
   }
 
+  // The hold's coldest and hottest are the extremes of every probe over all of it.
+  claim if @hold is some(hold) {
+    held = @readings[hold.start - 1..hold.start + hold.seconds]
+    (every reading in held { probes_are_within(reading, hold.coldest, hold.hottest) })
+      and (any reading in held { a_probe_shows(reading, hold.coldest) })
+      and (any reading in held { a_probe_shows(reading, hold.hottest) })
+  }
+
   // **A cycle gets past its hold only by finishing it or by failing.**
   claim match @progress.phase {
     :pumping | :steaming | :heating | :equalizing => @hold is none and @failure is none
@@ -99,6 +107,14 @@ pub type Cycle {
 
 pub spec fn full_hold(program: Program) -> Int {
   if program is :solid_134 { 3 * 60 } else { 15 * 60 }
+}
+
+spec fn probes_are_within(reading: Reading, low: Celsius, high: Celsius) -> Bool {
+  low <= reading.chamber <= high and low <= reading.drain <= high and low <= reading.load <= high
+}
+
+spec fn a_probe_shows(reading: Reading, temperature: Celsius) -> Bool {
+  reading.chamber == temperature or reading.drain == temperature or reading.load == temperature
 }
 
 pub fn Cycle.new(number: Size, program: Program, take load: Load) -> Cycle {

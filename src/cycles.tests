@@ -50,6 +50,22 @@ test "the hold is timed from when the coldest probe comes into range" {
   expect cycle.has_passed()
 }
 
+test "a hold keeps the extremes of any probe, at its first, middle or last second" {
+  (warm, hottest) = each(
+    (Reading { ..good, chamber: 136.2 }, Celsius(136.2)),
+    (Reading { ..good, drain: 136.3 }, Celsius(136.3)),
+    (Reading { ..good, load: 137 }, Celsius(137)),
+  )
+  (warm_at, cool_at) = each((0, 90), (90, 180), (180, 0))
+  cool = Reading { ..good, drain: 134.6 }
+  var cycle = at_pressure()
+  for second in 0..=180 {
+    cycle.observe(if second == warm_at { warm } else if second == cool_at { cool } else { good })
+  }
+
+  expect cycle.hold == Hold { start: 10, seconds: 180, coldest: 134.6, hottest }
+}
+
 test "one bad reading at any second of the hold fails the cycle" {
   seconds = each(1..=180)
   var cycle = at_pressure()
