@@ -89,6 +89,17 @@ pub type Cycle {
       and (any reading in held { a_probe_shows(reading, hold.hottest) })
   }
 
+  // **The hold comes only after all of the pulses,** as the pressure gauge showed them.
+  claim if @hold is some(hold) { has_had_all_pulses(@program, @readings[..hold.start - 1]) }
+
+  // Until then, the controller's count of pulses agrees with the gauge.
+  claim match @progress.phase {
+    :pumping => half_pulses(@program, @readings) == 2 * @progress.pulses_done
+    :steaming => half_pulses(@program, @readings) == 2 * @progress.pulses_done + 1
+    :heating | :equalizing => has_had_all_pulses(@program, @readings)
+    :holding | :drying | :cooling | :venting | :done => true
+  }
+
   // **A cycle gets past its hold only by finishing it or by failing.**
   claim match @progress.phase {
     :pumping | :steaming | :heating | :equalizing => @hold is none and @failure is none
@@ -107,6 +118,21 @@ pub type Cycle {
 
 pub spec fn full_hold(program: Program) -> Int {
   if program is :solid_134 { 3 * 60 } else { 15 * 60 }
+}
+
+spec fn has_had_all_pulses(program: Program, readings: [Reading]) -> Bool {
+  half_pulses(program, readings) >= 2 * if program is :liquid_121 { 16 } else { 4 }
+}
+
+// How often the pressure fell to the trough, or then rose to within 1 kPa of the crest. This shares
+// no limit with the code that it judges.
+spec fn half_pulses(program: Program, readings: [Reading]) -> Int {
+  last = readings.last() else return 0
+  before = half_pulses(program, readings[..readings.size - 1])
+  trough: Kpa = if program is :liquid_121 { 110 } else { 10 }
+  crest: Kpa = if program is :liquid_121 { 200 } else { 120 }
+  has_turned = if before % 2 == 0 { last.pressure <= trough } else { last.pressure >= crest - 1 }
+  if has_turned { before + 1 } else { before }
 }
 
 spec fn probes_are_within(reading: Reading, low: Celsius, high: Celsius) -> Bool {

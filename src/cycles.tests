@@ -3,9 +3,12 @@ const vacuum = Reading { pressure: 5, saturation: 32.88, chamber: 33, drain: 33,
 const good = Reading { pressure: 317.8, saturation: 135.5, chamber: 135.5, drain: 135.4, load: 135 }
 const vented = Reading { pressure: 101.3, saturation: 99.97, chamber: 40, drain: 20, load: 60 }
 
-fn started() -> Cycle {
-  Cycle(1, :solid_134, Load { label: "tray", kind: :instruments, kg: 5 })
+fn started(program: Program = :solid_134) -> Cycle {
+  kind: loads.LoadKind = if program is :liquid_121 { :liquid } else { :instruments }
+  Cycle(1, program, Load { label: "x", kind, kg: 5 })
 }
+
+fn at(pressure: Kpa) -> Reading { Reading { ..vented, pressure } }
 
 fn Cycle.feed(edit self, seconds: Int, reading: Reading) {
   for _ in 0..seconds { @observe(reading) }
@@ -32,6 +35,26 @@ fn Cycle.finish(edit self) {
   while @phase() is :drying { @observe(vacuum) }
   @observe(vented)
   expect not @is_running()
+}
+
+test "every pulse has to reach its trough, and come within 1 kPa of its crest" {
+  programs: List<(Program, Int, Kpa, Kpa)> = [
+    (:solid_134, 4, 10, 120),
+    (:solid_121, 4, 10, 120),
+    (:liquid_121, 16, 110, 200),
+  ]
+  (program, count, trough, crest) = each(programs)
+  var cycle = started(program)
+  for _ in 0..count {
+    cycle.observe(at(trough + 0.1))
+    expect cycle.phase() == :pumping
+    cycle.observe(at(trough))
+    cycle.observe(at(crest - 1.1))
+    expect cycle.phase() == :steaming and cycle.valves() == :steam(crest)
+    cycle.observe(at(crest - 1))
+  }
+
+  expect cycle.phase() == :heating
 }
 
 test "the hold is timed from when the coldest probe comes into range" {
