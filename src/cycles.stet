@@ -111,6 +111,14 @@ pub type Cycle {
       @failure is not none or @hold?.seconds == full_hold(@program)
   }
 
+  // Unless the cycle was aborted, its failure has that second's reading, which bears out the
+  // reason.
+  claim if @failure is some(failure) and failure.reason is not :aborted {
+    1 <= failure.second <= @elapsed
+      and failure.gauges == @readings[failure.second - 1]
+      and programs.is_shown(failure.reason, @program, failure.gauges)
+  }
+
   // **The first failure is final.**
   claim every method {
     if old @failure is not none { @failure == old @failure }
@@ -174,6 +182,20 @@ pub fn Cycle.valves(self) -> Valves {
 pub fn Cycle.observe(edit self, reading: Reading) {
   require @is_running()
   claim @readings == old @readings + [reading]
+
+  // The hold starts with the first good reading at pressure.
+  claim if old @phase() is :equalizing and programs.is_sterilizing(@program, reading) {
+    @phase() is :holding and @hold?.start == @elapsed
+  }
+
+  // A good reading extends it. **A bad one fails the cycle at once,** so a hold never starts again.
+  claim if old @phase() is :holding {
+    if programs.is_sterilizing(@program, reading) {
+      @failure is none and @hold?.start == old @hold?.start and @hold is not none
+    } else {
+      @failure?.second == @elapsed and @failure?.phase == :holding and @hold == old @hold
+    }
+  }
 
   decision = @decide(reading)
   wind_down = @wind_down_phase()

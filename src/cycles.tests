@@ -1,6 +1,15 @@
 // These tests give the controller made-up readings, to reach its exact limits.
 const vacuum = Reading { pressure: 5, saturation: 32.88, chamber: 33, drain: 33, load: 60 }
 const good = Reading { pressure: 317.8, saturation: 135.5, chamber: 135.5, drain: 135.4, load: 135 }
+
+const good_at_121 = Reading {
+  pressure: 215,
+  saturation: 122.5,
+  chamber: 122.5,
+  drain: 122.4,
+  load: 122,
+}
+
 const vented = Reading { pressure: 101.3, saturation: 99.97, chamber: 40, drain: 20, load: 60 }
 
 fn started(program: Program = :solid_134) -> Cycle {
@@ -29,6 +38,21 @@ fn at_pressure() -> Cycle {
   expect cycle.phase() == :heating
   cycle.observe(good)
   cycle
+}
+
+// Gives each earlier phase just what it's waiting for.
+fn Cycle.hurry_to(edit self, phase: Phase) {
+  while @phase() != phase {
+    @observe(match @phase() {
+      :pumping | :drying => at(@program.pulses().trough)
+      :steaming | :heating | :equalizing | :holding => if @program is :solid_134 {
+        good
+      } else {
+        good_at_121
+      }
+      :cooling | :venting | :done => vented
+    })
+  }
 }
 
 fn Cycle.finish(edit self) {
@@ -125,6 +149,44 @@ test "a load that stays cold is blamed only if the pressure is up" {
   expect cycle.reason() == reason
 }
 
+test "each half of a pulse may take 5 minutes, and heating may take 15" {
+  limits: List<(Phase, Int, Reason)> = [
+    (:pumping, 300, :no_vacuum),
+    (:steaming, 300, :weak_steam),
+    (:heating, 900, :weak_steam),
+  ]
+  (phase, limit, reason) = each(limits)
+  var cycle = started(each(Program.all))
+  cycle.hurry_to(phase)
+  start = cycle.elapsed
+  stuck = at(115)
+  cycle.feed(limit, stuck)
+  expect cycle.failure == Failure { reason, second: start + limit, phase, gauges: stuck }
+}
+
+test "a liquid has an hour to come into range" {
+  var cycle = started(:liquid_121)
+  cycle.hurry_to(:equalizing)
+  cycle.feed(3599, Reading { ..good_at_121, load: 120.99 })
+  expect cycle.reason() is none
+  cycle.observe(Reading { ..good_at_121, load: 120.99 })
+  expect cycle.reason() == :cold_load
+}
+
+test "drying takes 5 minutes, and has to end at 10 kPa or less" {
+  pressure = each(Kpa(10), Kpa(10.1))
+  var cycle = started()
+  cycle.hurry_to(:drying)
+  cycle.feed(299, at(pressure))
+  expect cycle.phase() == :drying and cycle.valves() == :pump and cycle.reason() is none
+  cycle.observe(at(pressure))
+  if pressure == 10 {
+    expect cycle.phase() == :venting and cycle.reason() is none
+  } else {
+    expect cycle.reason() == :no_vacuum
+  }
+}
+
 test "the first reason is kept" {
   var cycle = started()
   cycle.feed(300, vented)
@@ -134,6 +196,23 @@ test "the first reason is kept" {
   cycle.abort(vented)
   cycle.feed(301, vented)
   expect cycle.failure == first and not cycle.is_running()
+}
+
+test "aborting a cycle that has already failed changes nothing" {
+  var cycle = started(each(Program.all))
+  cycle.feed(310, at(115))
+  before = copy cycle
+  cycle.abort(vented)
+  expect cycle.failure == before.failure and cycle.progress == before.progress
+}
+
+test "an abort is recorded in any phase, and doesn't undo venting" {
+  phase = each(Phase.all.filter(phase => phase is not :cooling | :done))
+  var cycle = started()
+  cycle.hurry_to(phase)
+  cycle.abort(good)
+  expect cycle.failure == Failure { reason: :aborted, second: cycle.elapsed, phase, gauges: good }
+  expect cycle.phase() == if phase is :venting { :venting } else { :drying }
 }
 
 test "a cycle can be aborted until it's done" {

@@ -53,6 +53,22 @@ pub spec fn is_sterilizing(program: Program, reading: Reading) -> Bool {
     and -1 <= reading.saturation - reading.drain <= 1
 }
 
+// Whether the gauges bear out a reason. This too shares nothing with the code that it judges.
+pub spec fn is_shown(reason: Reason, program: Program, reading: Reading) -> Bool {
+  low: Celsius = if program is :solid_134 { 134 } else { 121 }
+  is_up_to_pressure = reading.pressure >= if program is :solid_134 { 316.8 } else { 214 }
+  match reason {
+    :no_vacuum => reading.pressure > if program is :liquid_121 { 110 } else { 10 }
+    :weak_steam => not is_up_to_pressure
+    :trapped_air => min(reading.chamber, reading.drain) < reading.saturation - 1
+    :superheated => max(reading.chamber, reading.drain) > reading.saturation + 1
+    :cold_load => is_up_to_pressure and not is_sterilizing(program, reading)
+    :too_cold => reading.chamber < low or reading.drain < low or reading.load < low
+    :too_hot => reading.chamber > low + 3 or reading.drain > low + 3 or reading.load > low + 3
+    :aborted => false
+  }
+}
+
 // Compares pressure with temperature. The load's probe is left out, since it lags in good steam.
 pub fn steam_fault(reading: Reading) -> Reason? {
   if reading.saturation - min(reading.chamber, reading.drain) > saturation_tolerance {

@@ -29,3 +29,9 @@ test "each program's pressure puts saturated steam in the middle of its band" {
   for _ in 0..600 { vessel.run_one_second(:steam(program.pressure), none) }
   expect (vessel.read().saturation - program.temperature - 1.5).abs() <= 0.02
 }
+
+test "of several faults in one reading, the first in their order is given" {
+  expect Program.solid_134.hold_fault(at(135.5, 138, 133, 135)) == :too_cold
+  expect Program.solid_134.hold_fault(at(135.5, 138, 134, 135)) == :too_hot
+  expect Program.solid_134.hold_fault(at(135.5, 137, 134, 135)) == :trapped_air
+}
