@@ -72,6 +72,10 @@ pub type Cycle {
 }
   claim @readings.size == @elapsed
 
+  // A liquid gets its own program, and is cooled where any other load is dried.
+  claim (@program is :liquid_121) == (@load.kind is :liquid)
+  claim @progress.phase != if @load.kind is :liquid { Phase.drying } else { Phase.cooling }
+
   // **The hold is unbroken.** Every reading in it was in range and saturated.
   claim if @hold is some(hold) {
     1 <= hold.start
@@ -124,6 +128,15 @@ pub type Cycle {
     if old @failure is not none { @failure == old @failure }
   }
 
+  // **A liquid is vented only on a reading below 90 °C,** however its cycle went.
+  claim every method {
+    if @load.kind is :liquid and is_venting(self) and not is_venting(old self) {
+      @elapsed == old @elapsed + 1 and @readings[@elapsed - 1].load < 90
+    }
+  }
+
+spec fn is_venting(cycle: Cycle) -> Bool { cycle.progress.phase is :venting | :done }
+
 pub spec fn full_hold(program: Program) -> Int {
   if program is :solid_134 { 3 * 60 } else { 15 * 60 }
 }
@@ -152,6 +165,9 @@ spec fn a_probe_shows(reading: Reading, temperature: Celsius) -> Bool {
 }
 
 pub fn Cycle.new(number: Size, program: Program, take load: Load) -> Cycle {
+  proved require program.suits(load.kind)
+  claim not is_venting(result)
+
   Cycle { number, program, load }
 }
 
@@ -169,6 +185,17 @@ pub fn Cycle.has_passed(self) -> Bool {
 }
 
 pub fn Cycle.valves(self) -> Valves {
+  claim (result is :vent) == is_venting(self)
+
+  // **From its last pulse or its failure until it's vented, a liquid is kept under pressure.**
+  // Water boils at 122.5 °C at this one.
+  claim if @load.kind is :liquid and @phase() is not :pumping | :steaming {
+    result == :steam(215) or result == :cool(215) or result is :vent
+  }
+
+  // A cycle that has failed, or finished its hold, gets no more steam.
+  claim if @failure is not none or @hold?.seconds == full_hold(@program) { result is not :steam(_) }
+
   match @phase() {
     :pumping | :drying => :pump
     :steaming => :steam(@program.pulses().crest)

@@ -187,6 +187,23 @@ test "drying takes 5 minutes, and has to end at 10 kPa or less" {
   }
 }
 
+test "a liquid is cooled under air pressure until every probe is below 90 °C" {
+  var cycle = started(:liquid_121)
+  cycle.hurry_to(:cooling)
+  cool = Reading { ..good_at_121, chamber: 89.99, drain: 89.99, load: 89.99 }
+  cycle.feed(
+    3600,
+    each(
+      Reading { ..cool, chamber: 90 },
+      Reading { ..cool, drain: 90 },
+      Reading { ..cool, load: 90 },
+    ),
+  )
+  expect cycle.valves() == :cool(215)
+  cycle.observe(cool)
+  expect cycle.valves() == :vent
+}
+
 test "the first reason is kept" {
   var cycle = started()
   cycle.feed(300, vented)

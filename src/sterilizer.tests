@@ -159,6 +159,24 @@ test "a liquid has to cool to 80 °C, whether it passed or failed" {
   machine.open(door)
 }
 
+test "a hot liquid keeps its pressure as it cools, and can't boil once it's vented" {
+  var machine = loaded(Load { ..saline, kg: each(1, 20, 50) })
+  _ = machine.start(:liquid_121)
+  machine.run_until(:holding)
+  if each(true, false) { machine.abort() }
+  while machine.cycle?.phase() != :venting {
+    expect machine.reading().pressure >= 200
+    machine.run_one_second()
+  }
+
+  for _ in 0..600 {
+    expect machine.reading().load < machine.reading().saturation - 9
+    machine.run_one_second()
+  }
+
+  expect not machine.is_running()
+}
+
 test "a fault that's there from the start fails the cycle for its own reason" {
   faults: List<(Setting, programs.Reason)> = [
     (:leak(5), :trapped_air),
