@@ -76,6 +76,11 @@ pub type Cycle {
   claim (@program is :liquid_121) == (@load.kind is :liquid)
   claim @progress.phase != if @load.kind is :liquid { Phase.drying } else { Phase.cooling }
 
+  // The pump stops as soon as a liquid is down to 110 kPa, which is above the room's pressure.
+  claim if @load.kind is :liquid and @progress.phase is :pumping and @elapsed > 0 {
+    @readings[@elapsed - 1].pressure > 110
+  }
+
   // **The hold is unbroken.** Every reading in it was in range and saturated.
   claim if @hold is some(hold) {
     1 <= hold.start
@@ -186,6 +191,11 @@ pub fn Cycle.has_passed(self) -> Bool {
 
 pub fn Cycle.valves(self) -> Valves {
   claim (result is :vent) == is_venting(self)
+
+  // **A liquid isn't pumped into a vacuum.** In the first second there's no reading to go by.
+  claim if @load.kind is :liquid and result is :pump and @elapsed > 0 {
+    @readings[@elapsed - 1].pressure > 110
+  }
 
   // **From its last pulse or its failure until it's vented, a liquid is kept under pressure.**
   // Water boils at 122.5 °C at this one.
