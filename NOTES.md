@@ -25,6 +25,7 @@
 - Drying takes 5 minutes. If it doesn't end at 10 kPa or less, the cycle fails with `no_vacuum`, since a leak has drawn unfiltered air over the load.
 - A liquid is in sealed bottles, and doesn't boil away. It's cooled under air pressure to below 90 °C, so its cycle ends a little before its door unlocks.
 - Every cycle begins by pumping, so a liquid is 3 kPa below the room's pressure for its first second.
+- Steam that's lost before the hold leaves a vacuum as it condenses. A liquid's cycle then fails with `weak_steam` as soon as it's below 95 kPa, and air is let in.
 - A leak draws air in only under vacuum, so a small one doesn't fail a liquid cycle.
 - Conditions stay as they were set from one cycle to the next. A value may have two decimal places, or one for `steam_pressure`.
 - The latest 10,000 records are kept. A label may have 200 bytes, and a line 1,024.

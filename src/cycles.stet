@@ -17,6 +17,7 @@ const drying_time = 300
 
 const pressure_tolerance: Kpa = 1        // A pressure this close to its target has reached it.
 const venting_temperature: Celsius = 90  // Below this, a liquid won't boil at the room's pressure.
+const min_liquid_pressure: Kpa = 95      // The pump never takes a liquid this low.
 
 // In order, except that the first two repeat, and that a load is either dried or cooled. A failure
 // skips ahead to that, so that the chamber always ends up safe to open.
@@ -220,8 +221,16 @@ pub fn Cycle.observe(edit self, reading: Reading) {
   require @is_running()
   claim @readings == old @readings + [reading]
 
+  // **A liquid isn't left in a vacuum** while it waits for its hold. Cooling lets air in.
+  spec is_liquid_in_vacuum = (old @load).kind is :liquid and reading.pressure < 95
+  claim if is_liquid_in_vacuum and old @hold is none and old @failure is none {
+    @phase() is :cooling and @failure?.reason == :weak_steam
+  }
+
   // The hold starts with the first good reading at pressure.
-  claim if old @phase() is :equalizing and programs.is_sterilizing(@program, reading) {
+  claim if old @phase() is :equalizing
+      and programs.is_sterilizing(@program, reading)
+      and not is_liquid_in_vacuum {
     @phase() is :holding and @hold?.start == @elapsed
   }
 
@@ -289,6 +298,8 @@ fn extended(so_far: Hold?, second: Size, reading: Reading) -> Hold {
 type Decision = stay | enter(Phase) | count_toward_hold | give_up(Reason)
 
 fn Cycle.decide(self, reading: Reading) -> Decision {
+  if @has_liquid_in_vacuum(reading) { return :give_up(:weak_steam) }
+
   pulses = @program.pulses()
   match @phase() {
     :pumping => @wait_for(reading.pressure <= pulses.trough, :steaming, pulse_limit, :no_vacuum)
@@ -313,6 +324,13 @@ fn Cycle.decide(self, reading: Reading) -> Decision {
     }
     :done => :stay
   }
+}
+
+// Steam that condenses and isn't replaced pulls a vacuum. A hold breaks long before that.
+fn Cycle.has_liquid_in_vacuum(self, reading: Reading) -> Bool {
+  @program.is_for_liquids
+    and @phase() is :pumping | :steaming | :heating | :equalizing
+    and reading.pressure < min_liquid_pressure
 }
 
 fn Cycle.wait_for(self, is_ready: Bool, next: Phase, limit: Int, reason: Reason) -> Decision {

@@ -164,6 +164,15 @@ test "each half of a pulse may take 5 minutes, and heating may take 15" {
   expect cycle.failure == Failure { reason, second: start + limit, phase, gauges: stuck }
 }
 
+test "a liquid fails as soon as it's below 95 kPa" {
+  var cycle = started(:liquid_121)
+  cycle.hurry_to(each(Phase.steaming, Phase.heating, Phase.equalizing))
+  cycle.observe(at(95))
+  expect cycle.reason() is none
+  cycle.observe(at(94.9))
+  expect cycle.reason() == :weak_steam and cycle.valves() == :cool(215)
+}
+
 test "a liquid has an hour to come into range" {
   var cycle = started(:liquid_121)
   cycle.hurry_to(:equalizing)

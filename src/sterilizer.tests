@@ -173,6 +173,20 @@ test "after their first second, a liquid's pulses stay above the room's pressure
   }
 }
 
+test "losing the steam doesn't leave a liquid under vacuum" {
+  var machine = loaded(Load { ..saline, kg: each(1, 20, 100) })
+  _ = machine.start(:liquid_121)
+  machine.run_for(60)
+  machine.run_until(each(cycles.Phase.steaming, cycles.Phase.heating, cycles.Phase.equalizing))
+  machine.set(:steam_pressure(0))
+  while machine.is_running() {
+    machine.run_one_second()
+    expect machine.reading().pressure > 90
+  }
+
+  expect machine.cycle?.failure is not none
+}
+
 test "a hot liquid keeps its pressure as it cools, and can't boil once it's vented" {
   var machine = loaded(Load { ..saline, kg: each(1, 20, 50) })
   _ = machine.start(:liquid_121)
