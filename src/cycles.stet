@@ -346,11 +346,16 @@ fn Cycle.wait_for(self, is_ready: Bool, next: Phase, limit: Int, reason: Reason)
 fn Cycle.decide_while_equalizing(self, reading: Reading) -> Decision {
   if @program.hold_fault(reading) is none { return :count_toward_hold }
   if @seconds_in_phase() < settling_time { return :stay }
-  if programs.steam_fault(reading) is some(reason) { return :give_up(reason) }
+
+  // While the pressure falls the probes lag behind it, which would be taken for bad steam.
+  has_pressure = has_reached(reading, @program.pressure)
+  if programs.steam_fault(reading) is some(reason) {
+    return :give_up(if has_pressure { reason } else { :weak_steam })
+  }
 
   limit = if @program.is_for_liquids { liquid_equalizing_limit } else { solid_equalizing_limit }
   if @seconds_in_phase() < limit { return :stay }
-  :give_up(if has_reached(reading, @program.pressure) { :cold_load } else { :weak_steam })
+  :give_up(if has_pressure { :cold_load } else { :weak_steam })
 }
 
 // A leak that spoils the drying vacuum has drawn unfiltered air over the load.

@@ -184,7 +184,17 @@ test "losing the steam doesn't leave a liquid under vacuum" {
     expect machine.reading().pressure > 90
   }
 
-  expect machine.cycle?.failure is not none
+  expect machine.cycle?.failure?.reason == :weak_steam
+}
+
+test "steam that's lost while the load heats up is reported as weak" {
+  var machine =
+    loaded(Load { ..gowns, kind: each(loads.LoadKind.textiles, :instruments), kg: each(20, 100) })
+  _ = machine.start(each(Program.solid_134, Program.solid_121))
+  machine.run_until(:equalizing)
+  machine.set(:steam_pressure(each(0, 150)))
+  machine.run_until(:done)
+  expect machine.cycle?.failure?.reason == :weak_steam
 }
 
 test "a hot liquid keeps its pressure as it cools, and can't boil once it's vented" {
