@@ -44,6 +44,11 @@ pub type Chamber {
   load_probe: F64 = room_temperature,
 }
 
+// Whether the gases and the probes are the same, whatever the conditions are.
+pub spec fn has_same_contents(a: Chamber, b: Chamber) -> Bool {
+  identical(Chamber { ..a, conditions: b.conditions }, b)
+}
+
 pub fn Chamber.new() -> Chamber { Chamber {} }
 
 pub fn Chamber.read(self) -> Reading {

@@ -63,6 +63,16 @@ pub type Sterilizer {
     if old @load is not none and proper_door(old self) is :clean { proper_door(self) is :clean }
   }
 
+  // **Only time cools a load or lets the pressure out,** so no command can fool an interlock.
+  claim every method except [run_one_second] {
+    if @load == old @load { chamber.has_same_contents(@chamber, old @chamber) }
+  }
+
+  // A command that's refused changes nothing.
+  claim every method {
+    if fails { identical(self, old self) }
+  }
+
 spec fn is_safe_to_open(machine: Sterilizer) -> Bool {
   reading = machine.chamber.read()
   99.3 <= reading.pressure <= 103.3 and (machine.load?.kind != :liquid or reading.load <= 80)
@@ -130,6 +140,9 @@ pub fn Sterilizer.close(edit self, door: Door) {
 // ## Loads
 
 pub fn Sterilizer.put_in(edit self, take load: Load) {
+  claim succeeds == (old @open_door == :dirty and old @load is none)
+  claim if succeeds { @load == old load }
+
   door = @open_door else fail Refusal.doors_closed
   if door is not :dirty { fail Refusal.wrong_door }
   if @load is not none { fail Refusal.occupied }
@@ -139,6 +152,9 @@ pub fn Sterilizer.put_in(edit self, take load: Load) {
 
 // The load leaves by whichever door is open.
 pub fn Sterilizer.take_out(edit self) -> Load {
+  claim succeeds == (old @open_door is not none and old @load is not none)
+  claim if succeeds { old @load == result and @load is none }
+
   if @open_door is none { fail Refusal.doors_closed }
   load = @load.take() else fail Refusal.empty
   @chamber.reset_load_probe()
@@ -149,6 +165,20 @@ pub fn Sterilizer.take_out(edit self) -> Load {
 
 // Returns the new cycle's number.
 pub fn Sterilizer.start(edit self, program: Program) -> Size {
+  // The program starts if the machine is idle and shut, on a load that suits it and hasn't passed.
+  claim succeeds
+    == (not old @is_running()
+      and old @open_door is none
+      and proper_door(old self) is :dirty
+      and old @load is some(load)
+      and (load.kind is :liquid) == (program is :liquid_121))
+  claim if succeeds {
+    @cycle is some(cycle)
+      and cycle.number == result
+      and cycle.program == program
+      and cycle.elapsed == 0
+  }
+
   if @is_running() { fail Refusal.running }
   if @open_door is not none { fail Refusal.door_open }
   load = @load else fail Refusal.empty
@@ -169,6 +199,17 @@ pub fn Sterilizer.run_one_second(edit self) {
   // A running cycle misses no second, and is judged on what the gauges show.
   claim if old @cycle is some(before) and before.is_running() {
     @cycle is some(after) and after.readings == before.readings + [@chamber.read()]
+  }
+
+  // The chamber does what its cycle says, and is vented whenever none is running.
+  claim Chamber.run_one_second.calls.size == 1
+  claim before Chamber.run_one_second(_, valves, load) {
+    load == old @load
+      and if old @cycle is some(cycle) and cycle.is_running() {
+        valves == cycle.valves()
+      } else {
+        valves is :vent
+      }
   }
 
   @chamber.run_one_second(@cycle?.valves() else :vent, @load)
