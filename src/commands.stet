@@ -12,14 +12,14 @@ import ./sterilizer { Door, Sterilizer }
 pub fn run(edit state: State, command: Command) -> Text {
   match command {
     :status => return "OK {json.encode(status_of(state))}"
-    :open(door) => state.machine.open(door)
-    :close(door) => state.machine.close(door)
-    :load(load) => state.machine.put_in(load)
-    :unload => return "OK {json.encode(state.machine.take_out())}"
-    :start(program) => return "OK {state.machine.start(program)}"
-    :abort => state.machine.abort()
+    :open(door) => state.open(door)
+    :close(door) => state.close(door)
+    :load(load) => state.put_in(load)
+    :unload => return "OK {json.encode(state.take_out())}"
+    :start(program) => return "OK {state.start(program)}"
+    :abort => state.abort()
     :record(cycle) => return "OK {json.encode(state.record(cycle))}"
-    :set(setting) => state.machine.set(setting)
+    :set(setting) => state.set(setting)
     :advance(seconds) => state.advance(seconds)
   }
 

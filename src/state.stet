@@ -1,16 +1,19 @@
 // The state that all connections share. A change runs on a draft, so a command that's refused
 // leaves the state as it was.
 import shared_state { SharedState, Table, Visitor }
+import ./conditions { Setting }
+import ./loads { Load }
+import ./programs { Program }
 import ./records { Record }
 import ./refusal { Refusal }
-import ./sterilizer { Sterilizer }
+import ./sterilizer { Door, Sterilizer }
 
 const max_records = 10_000  // Older ones are dropped.
 
 pub shared port Shared = SharedState<State>
 
 pub type State {
-  pub machine: Sterilizer = Sterilizer(),
+  pub readonly machine: Sterilizer = Sterilizer(),
   pub readonly clock: Size = 0,  // The simulated seconds since the server started.
   records: Table<Int, Record> = Table(),
 }
@@ -20,6 +23,25 @@ pub fn State.new() -> State { State {} }
 fn State.visit_tables(edit self, edit visitor: Visitor) { @records.visit(edit visitor) }
 
 pub fn new() -> SharedState<State> { shared_state.new(State(), State.visit_tables) }
+
+// ## The machine
+// Other modules change it only through these, so that a cycle can't end without a record.
+
+pub fn State.open(edit self, door: Door) { @machine.open(door) }
+
+pub fn State.close(edit self, door: Door) { @machine.close(door) }
+
+pub fn State.put_in(edit self, take load: Load) { @machine.put_in(load) }
+
+pub fn State.take_out(edit self) -> Load { @machine.take_out() }
+
+pub fn State.start(edit self, program: Program) -> Size { @machine.start(program) }
+
+pub fn State.abort(edit self) { @machine.abort() }
+
+pub fn State.set(edit self, setting: Setting) { @machine.set(setting) }
+
+// ## Time and records
 
 pub fn State.advance(edit self, seconds: Size) {
   for _ in 0..seconds {
