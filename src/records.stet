@@ -20,8 +20,22 @@ pub data Record {
 
 pub Record is Json
 
+// Whether a record gives everything that its cycle did.
+pub spec fn describes(record: Record, cycle: Cycle) -> Bool {
+  record.cycle == cycle.number
+    and record.program == cycle.program
+    and record.load == cycle.load
+    and (record.outcome is :passed) == cycle.has_passed()
+    and record.failure == cycle.failure
+    and record.seconds == cycle.elapsed
+    and record.hold == cycle.hold
+    and record.steps == cycle.steps()
+}
+
 pub fn of(cycle: Cycle, ended_at: Size) -> Record {
   require not cycle.is_running()
+
+  claim describes(result, cycle) and result.started_at + result.seconds == ended_at
 
   // A record gives either a pass with a full hold, or the cycle's first failure.
   claim result.failure == cycle.failure and result.hold == cycle.hold

@@ -17,6 +17,36 @@ pub type State {
   pub readonly clock: Size = 0,  // The simulated seconds since the server started.
   records: Table<Int, Record> = Table(),
 }
+  // **The latest 10,000 cycles to end each have a record, under their own number.** No others do.
+  claim every number: Int {
+    (@records.get(number) is not none) == is_kept(number, @machine)
+      and if @records.get(number) is some(record) { record.cycle == number }
+  }
+
+  // **When a cycle ends, its record is made from it.**
+  claim if @machine.cycle is some(cycle) and not cycle.is_running() {
+    @records.get(cycle.number) is some(record) and records.describes(record, cycle)
+  }
+
+  // **A record never changes afterwards.**
+  claim every method { keeps_records(old self, self) }
+
+spec fn cycles_ended(machine: Sterilizer) -> Int {
+  if machine.is_running() { machine.cycles_started - 1 } else { machine.cycles_started }
+}
+
+spec fn is_kept(number: Int, machine: Sterilizer) -> Bool {
+  number >= 1 and cycles_ended(machine) - 10_000 < number <= cycles_ended(machine)
+}
+
+// Each record is just as it was, unless 10,000 later cycles have ended.
+pub spec fn keeps_records(before: State, after: State) -> Bool {
+  every number: Int {
+    if before.records.get(number) is some(record) {
+      after.records.get(number) == record or number <= cycles_ended(after.machine) - 10_000
+    }
+  }
+}
 
 pub fn State.new() -> State { State {} }
 
@@ -44,6 +74,8 @@ pub fn State.set(edit self, setting: Setting) { @machine.set(setting) }
 // ## Time and records
 
 pub fn State.advance(edit self, seconds: Size) {
+  claim @clock == old @clock + seconds
+
   for _ in 0..seconds {
     was_running = @machine.is_running()
     @clock += 1
@@ -56,6 +88,9 @@ pub fn State.advance(edit self, seconds: Size) {
 }
 
 pub fn State.record(self, number: Int) -> Record {
+  claim succeeds == is_kept(number, @machine)
+  claim if succeeds { result.cycle == number and @records.get(number) == result }
+
   if @records.get(number) is some(record) { return record }
   latest = @machine.cycles_started
   if not (1 <= number <= latest) { fail Refusal.no_such_cycle }

@@ -31,6 +31,8 @@ pub type Sterilizer {
     @open_door is none and @load is not none
   }
 
+  claim if @cycle is some(cycle) { cycle.number == @cycles_started and cycle.number >= 1 }
+
   // Nothing drops or replaces a running cycle, which would unlock a door or lose its failure.
   claim every method {
     if old @cycle is some(before) and before.phase() is not :done {
