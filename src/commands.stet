@@ -5,11 +5,32 @@ import ./cycles { Phase }
 import ./gauges { Reading }
 import ./loads { Load }
 import ./protocol { Command }
-import ./state { State }
+import ./state { State, is_kept, keeps_records }
 import ./sterilizer { Door, Sterilizer }
 
 // Returns the reply.
 pub fn run(edit state: State, command: Command) -> Text {
+  // **`RECORD n` replies with the record of cycle n,** and no command changes a record.
+  claim if command is :record(number) { succeeds == is_kept(number, state.machine) }
+  claim if command is :record(number) and succeeds {
+    record = state.record(number)
+    record.cycle == number and result == "OK {json.encode(record)}"
+  }
+
+  claim keeps_records(old state, state)
+
+  // `START` replies with the number of the cycle that it started.
+  claim if command is :start(program) and succeeds {
+    state.machine.cycle is some(cycle)
+      and cycle.program == program
+      and result == "OK {cycle.number}"
+  }
+
+  // A door opens only when it's asked to.
+  claim if state.machine.open_door is some(door) and old state.machine.open_door != door {
+    command == :open(door)
+  }
+
   match command {
     :status => return "OK {json.encode(status_of(state))}"
     :open(door) => state.open(door)

@@ -31,11 +31,24 @@ pub type State {
   // **A record never changes afterwards.**
   claim every method { keeps_records(old self, self) }
 
+  // A cycle keeps pace with the clock, and its record says when it started.
+  claim every method {
+    if old @machine.is_running() { start_time(self) == start_time(old self) }
+  }
+
+// When the latest cycle started.
+spec fn start_time(state: State) -> Int? {
+  cycle = state.machine.cycle else return none
+  if cycle.is_running() { return state.clock - cycle.elapsed }
+  record = state.records.get(cycle.number) else return none
+  record.started_at
+}
+
 spec fn cycles_ended(machine: Sterilizer) -> Int {
   if machine.is_running() { machine.cycles_started - 1 } else { machine.cycles_started }
 }
 
-spec fn is_kept(number: Int, machine: Sterilizer) -> Bool {
+pub spec fn is_kept(number: Int, machine: Sterilizer) -> Bool {
   number >= 1 and cycles_ended(machine) - 10_000 < number <= cycles_ended(machine)
 }
 

@@ -33,11 +33,15 @@ pub type Sterilizer {
 
   claim if @cycle is some(cycle) { cycle.number == @cycles_started and cycle.number >= 1 }
 
+  // Only `start` uses up a number, and no number is used twice.
+  claim every method except [start] { @cycles_started == old @cycles_started }
+
   // Nothing drops or replaces a running cycle, which would unlock a door or lose its failure.
   claim every method {
     if old @cycle is some(before) and before.phase() is not :done {
       @cycle is some(after)
         and after.number == before.number
+        and after.program == before.program
         and (before.failure is none or after.failure == before.failure)
     }
   }
@@ -174,6 +178,7 @@ pub fn Sterilizer.start(edit self, program: Program) -> Size {
       and proper_door(old self) is :dirty
       and old @load is some(load)
       and (load.kind is :liquid) == (program is :liquid_121))
+  claim if succeeds { result == old @cycles_started + 1 }
   claim if succeeds {
     @cycle is some(cycle)
       and cycle.number == result
