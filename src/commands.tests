@@ -3,6 +3,7 @@
 import ./conditions { Setting }
 import ./loads { Kilograms, LoadKind }
 import ./programs { Program }
+import ./records { Record }
 
 const longest_cycle = 4 * 3600
 
@@ -19,12 +20,18 @@ type Action =
   | load_and_start(Program, Kilograms)
   | finish_cycle
 
-// Keeps its own account of the doors and the load, from the commands that were accepted.
+// What a cycle was started with, and the first reply that gave its record.
+data Entry { program: Program, load: Load?, started_at: Int, reply: Text? = none }
+
+// Keeps its own account of the doors, the load and the cycles, from the commands that were
+// accepted.
 type Inspector {
   state: State = State(),
   open_doors: Set<Door> = Set(),
   load: Load? = none,
   is_clean: Bool = false,
+  seconds: Int = 0,
+  entries: List<Entry> = [],
 }
 
 fn Inspector.is_accepted(edit self, command: Command) -> Bool {
@@ -46,7 +53,11 @@ fn Inspector.perform(edit self, action: Action) {
       expect @open_doors.has(if @is_clean { :clean } else { :dirty })
       @load = none
     }
-    :start(program) => if @is_accepted(:start(program)) { expect @open_doors.is_empty() }
+    :start(program) => {
+      reply = run(edit @state, :start(program)) catch _ { return }
+      @entries.push(Entry { program, load: @load, started_at: @seconds })
+      expect reply == "OK {@entries.size}" and @open_doors.is_empty()
+    }
     :abort => _ = @is_accepted(:abort)
     :set(setting) => expect @is_accepted(:set(setting))
     :wait(seconds) => for _ in 0..seconds { @wait_a_second() }
@@ -81,13 +92,48 @@ fn Inspector.open(edit self, door: Door) {
 fn Inspector.wait_a_second(edit self) {
   was_running = @state.machine.is_running()
   expect @is_accepted(:advance(1))
+  @seconds += 1
   reading = @state.machine.reading()
   expect 1 <= reading.pressure <= 320 and 20 <= reading.coldest() and reading.load <= 136
+
+  // The gauge may sag behind an open door, as the last steam condenses, but it mustn't rise.
+  if not @open_doors.is_empty() { expect reading.pressure <= 103.3 }
+  if @load?.kind == :liquid {
+    expect reading.pressure > 85
+    if @state.machine.cycle?.valves() == :vent { expect reading.load < reading.saturation - 5 }
+    if not @open_doors.is_empty() { expect reading.load <= 80 }
+  }
 
   if was_running and not @state.machine.is_running() {
     record = @state.record(@state.machine.cycles_started)
     expect record.load == @load
     @is_clean = record.outcome is :passed
+  }
+}
+
+fn Inspector.check_status(edit self) {
+  status = json.decode<Status>(run(edit @state, :status).trim_prefix("OK "))
+  expect status.clock == @seconds and status.load == @load
+  expect (status.dirty_door is :open) == @open_doors.has(:dirty)
+  expect (status.clean_door is :open) == @open_doors.has(:clean)
+  expect status.cycle is none or status.cycle == @entries.size
+}
+
+fn Inspector.check_records(edit self) {
+  expect run(edit @state, :record(@entries.size + 1)) fails :no_such_cycle
+  for number in 1..=@entries.size {
+    if number == @entries.size and @state.machine.is_running() {
+      expect run(edit @state, :record(number)) fails :running
+      return
+    }
+
+    reply = run(edit @state, :record(number))
+    record = json.decode<Record>(reply.trim_prefix("OK "))
+    edit entry = @entries[number - 1]
+    expect record.cycle == number and record.program == entry.program
+    expect record.load == entry.load and record.started_at == entry.started_at
+    expect entry.reply is none or entry.reply == reply
+    entry.reply = reply
   }
 }
 
@@ -106,8 +152,14 @@ fn Inspector.empty_the_chamber(edit self) {
 
 test "no session breaks a rule or traps a load" (actions: List<Action>) {
   var inspector = Inspector {}
-  for action in actions { inspector.perform(action) }
+  for action in actions {
+    inspector.perform(action)
+    inspector.check_status()
+    inspector.check_records()
+  }
+
   inspector.empty_the_chamber()
+  inspector.check_records()
 }
 
 test "every cycle ends at the extremes of every setting, whenever they're set" {
@@ -119,4 +171,16 @@ test "every cycle ends at the extremes of every setting, whenever they're set" {
   inspector.perform(:set(:steam_air(each(0, 100))))
   inspector.perform(:set(:superheat(each(0, 100))))
   inspector.empty_the_chamber()
+}
+
+test "a door that opens just after an early abort is safe" {
+  var inspector = Inspector {}
+  inspector.perform(:load_and_start(:liquid_121, 3))
+  inspector.perform(:wait(9))
+  inspector.perform(:abort)
+  inspector.perform(:wait(10))
+  inspector.perform(:open(:dirty))
+  expect inspector.open_doors.has(:dirty)
+  inspector.perform(:wait(60))
+  expect inspector.state.machine.reading().pressure == 101.3
 }
