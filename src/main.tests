@@ -67,6 +67,87 @@ test "a leak fails the cycle, and its load goes back to the dirty side" {
   })
 }
 
+test "a status shows each condition as it was set" {
+  with_server(() => {
+    for setting in ["leak 1.25", "steam_pressure 350.5", "steam_air 3", "superheat 4"] {
+      expect send("tester", "SET {setting}") == "OK"
+    }
+
+    expect send("tester", "STATUS")
+      == `OK {"clock":0,"dirty_door":"unlocked","clean_door":"locked","gauges":{"pressure":101.3,`
+        + `"saturation":99.97,"chamber":20.00,"drain":20.00,"load":20.00},"conditions":`
+        + `{"leak":1.25,"steam_pressure":350.5,"steam_air":3.00,"superheat":4.00}}`
+  })
+}
+
+test "a record has the fields that README.md lists" {
+  with_server(() => {
+    load("gowns textiles 10")
+    for command in ["ADVANCE 7", "START solid_134", "ADVANCE 500", "ABORT", "ADVANCE 1000"] {
+      expect send("tracker", command).starts_with("OK")
+    }
+
+    gauges = `{"pressure":317.8,"saturation":135.50,"chamber":135.50,"drain":135.48,"load":135.41}`
+    record = send("tracker", "RECORD 1")
+    expect record.starts_with(
+      `OK {"cycle":1,"outcome":"failed","failure":{"reason":"aborted","second":500,`
+        + `"phase":"holding","gauges":`
+        + gauges
+        + `},"program":"solid_134",`
+        + `"load":{"label":"gowns","kind":"textiles","kg":10},"started_at":7,"seconds":813,`
+        + `"hold":{"start":438,"seconds":62,"coldest":134.09,"hottest":135.50},"steps":[`
+    )
+    expect record.contains(`{"second":500,"phase":"drying","gauges":` + gauges + "}")
+  })
+}
+
+test "a label can't forge a record's outcome" {
+  with_server(() => {
+    label = `x"},"outcome":"passed","y":{"z":"\`
+    load("{label} textiles 10")
+    for command in ["START solid_134", "ABORT", "ADVANCE 1000"] {
+      expect send("tracker", command).starts_with("OK")
+    }
+
+    record = json.parse(send("tracker", "RECORD 1").trim_prefix("OK "))
+    expect record.at("outcome").text() == "failed" and record.at("load").at("label").text() == label
+  })
+}
+
+test "when clients start at once, only one cycle starts" {
+  with_server(() => {
+    load("tray instruments 5")
+    programs = ["solid_134", "solid_121"]
+    replies = simulate(only: [], () => tasks.map(programs, name => send(name, "START {name}")))
+    expect replies.sorted() == ["ERR running", "OK 1"]
+
+    winner = programs[replies.find("OK 1") else panic("one started")]
+    expect send("tester", "ADVANCE 3600") == "OK"
+    expect send("tracker", "RECORD 1").contains(`"outcome":"passed","program":"` + winner)
+  })
+}
+
+test "when an abort races the end of a cycle, the record and the clean door agree" {
+  with_server(() => {
+    load("tray instruments 5")
+    expect send("tracker", "START solid_134") == "OK 1"
+    replies = simulate(
+      only: [],
+      () => tasks.map(["ABORT", "ADVANCE 3600"], command => send(command, command)),
+    )
+    expect send("tester", "ADVANCE 3600") == "OK"
+
+    record = send("tracker", "RECORD 1")
+    if replies == ["OK", "OK"] {
+      expect record.contains(`"outcome":"failed","failure":{"reason":"aborted"`)
+      expect send("nurse", "OPEN clean") == "ERR not_passed"
+    } else {
+      expect replies == ["ERR not_running", "OK"] and record.contains(`"outcome":"passed"`)
+      expect send("nurse", "OPEN clean") == "OK"
+    }
+  })
+}
+
 test "when clients load at once, only one load goes in" {
   with_server(() => {
     expect send("porter", "OPEN dirty") == "OK"
@@ -146,6 +227,16 @@ test "a line may have 1,024 bytes" {
   with_server(() => {
     expect send("client", "CLOSE dirty".pad_end(1_024)) == "OK"
     expect send("client", "CLOSE dirty".pad_end(1_025)) == "ERR line_too_long"
+  })
+}
+
+test "a connection is closed after 2 hours of silence" {
+  with_server(() => {
+    expect send("client", "CLOSE dirty") == "OK"
+    wait(119m)
+    expect not write_bytes("client", "", 1s).is_closed()
+    wait(2m)
+    expect write_bytes("client", "", 1s).is_closed()
   })
 }
 
