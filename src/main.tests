@@ -67,6 +67,23 @@ test "a leak fails the cycle, and its load goes back to the dirty side" {
   })
 }
 
+test "a status shows the latest cycle until the dirty door is opened" {
+  with_server(() => {
+    load("tray instruments 5")
+    for command in ["START solid_134", "ADVANCE 3600", "OPEN clean", "UNLOAD", "CLOSE clean"] {
+      expect send("tracker", command).starts_with("OK")
+    }
+
+    expect send("tracker", "STATUS").contains(
+      `"clock":3600,"cycle":1,"phase":"done","dirty_door":"unlocked","clean_door":"unlocked"`
+    )
+    expect send("nurse", "OPEN clean") == "OK"
+    expect send("nurse", "CLOSE clean") == "OK"
+    expect send("porter", "OPEN dirty") == "OK"
+    expect send("tracker", "STATUS").contains(`"clock":3600,"dirty_door":"open"`)
+  })
+}
+
 test "a status shows each condition as it was set" {
   with_server(() => {
     for setting in ["leak 1.25", "steam_pressure 350.5", "steam_air 3", "superheat 4"] {

@@ -82,6 +82,35 @@ test "a cycle needs shut doors, a load and a program that suits it" {
   expect machine.start(:liquid_121) fails :wrong_program
 }
 
+test "when several refusals apply, the first that README.md lists is given" {
+  var machine = Sterilizer()
+  expect machine.take_out() fails :doors_closed
+  machine.open(:dirty)
+  expect machine.start(:solid_134) fails :door_open
+
+  machine = loaded(saline)
+  expect machine.put_in(gowns) fails :doors_closed
+  _ = machine.start(:liquid_121)
+  expect machine.start(:solid_134) fails :running
+  machine.run_until(:done)
+  expect machine.open(:dirty) fails :liquid_too_hot
+  expect machine.start(:solid_134) fails :passed_load_inside
+
+  machine.run_for(3600)
+  machine.open(:clean)
+  expect machine.put_in(gowns) fails :wrong_door
+  expect machine.start(:liquid_121) fails :door_open
+}
+
+test "the load's probe doesn't carry one load's heat over to the next" {
+  var machine = loaded(gowns)
+  _ = machine.run_cycle(:solid_134)
+  machine.open(:clean)
+  expect machine.reading().load > 60
+  _ = machine.take_out()
+  expect machine.reading().load == 20
+}
+
 test "ordinary loads pass" {
   program = each(Program.all)
   kind = each(loads.LoadKind.all)
