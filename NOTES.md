@@ -5,14 +5,18 @@
 - **Does a broken hold start again?** Here it doesn't. The cycle fails.
 - **May a passed load go back out on the dirty side?** Here it may not, since its proper door is the clean one. Any other load can leave only on the dirty side.
 - **What is weak steam?** It could be a low supply pressure, air in the steam, or steam that's superheated. Tests can add each of them.
+- **May a liquid's pulses take it above its boiling point?** Here they may, since it's in sealed bottles. A load of 1 kg heats so fast that it's up to 15 °C above at a trough.
+- **Should a liquid's cycle wait for lost steam to come back?** Here it waits only until the chamber is below 95 kPa, and then fails, so that the liquid isn't left under vacuum.
 
 ## Rules that must always hold
 1. The clean door opens only after a cycle has passed, and only on the load that went through it.
 2. The two doors are never open together.
-3. A cycle passes only after an unbroken hold, with every probe in range and the steam saturated for all of it.
+3. A cycle passes only after all of its pulses and then an unbroken hold, with every probe in range and the steam saturated for all of it.
 4. No door opens under pressure or vacuum, or while a liquid load is too hot.
 5. A door stays shut for the whole of a cycle.
 6. A cycle that has failed stays failed, and its record gives the first reason.
+7. A liquid isn't vented while it's hot enough to boil, or left under vacuum.
+8. A record tells the truth about the cycle whose number it has, and never changes.
 
 ## Other rules
 - A failed load may be run again without being taken out. A passed one may not.

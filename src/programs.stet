@@ -33,7 +33,7 @@ pub fn Program.suits(self, kind: LoadKind) -> Bool { @is_for_liquids == (kind is
 // Why a cycle failed.
 pub type Reason =
   | no_vacuum    // The pump didn't reach its trough in time, as when the chamber leaks.
-  | weak_steam   // The steam didn't reach its pressure in time.
+  | weak_steam   // The steam didn't reach its pressure in time, or lost it before the hold.
   | trapped_air  // The steam is colder than its pressure says that it should be.
   | superheated  // The steam is hotter than that.
   | cold_load    // The steam was good, but the middle of the load didn't heat up in time.
