@@ -111,6 +111,20 @@ test "the load's probe doesn't carry one load's heat over to the next" {
   expect machine.reading().load == 20
 }
 
+test "a load doesn't inherit the air that the last one trapped" {
+  var machine = loaded(Load { ..gowns, kg: 100 })
+  machine.set(:steam_air(100))
+  _ = machine.run_cycle(:solid_134)
+  machine.repair()
+  machine.open(:dirty)
+  _ = machine.take_out()
+  machine.run_for(3600)
+
+  machine.put_in(Load { ..gowns, kg: 50 })
+  machine.close(:dirty)
+  expect reason_of(machine.run_cycle(:solid_134)) is none
+}
+
 test "ordinary loads pass" {
   program = each(Program.all)
   kind = each(loads.LoadKind.all)
