@@ -323,3 +323,29 @@ test "a leak while drying fails a cycle whose hold was good" {
     and failure.reason == :no_vacuum
     and failure.phase == :drying
 }
+
+data EarlierCycle { program: Program, kg: loads.Kilograms, conditions: Conditions, seconds: u8 }
+
+// These are the heaviest loads that "ordinary loads pass" runs on a new machine.
+test "an ordinary load passes whatever the machine ran before it" (earlier: EarlierCycle) {
+  kind: loads.LoadKind = if earlier.program.is_for_liquids { :liquid } else { :textiles }
+  var machine = loaded(Load { label: "earlier", kind, kg: earlier.kg })
+  machine.set(:leak(earlier.conditions.leak))
+  machine.set(:steam_pressure(earlier.conditions.steam_pressure))
+  machine.set(:steam_air(earlier.conditions.steam_air))
+  machine.set(:superheat(earlier.conditions.superheat))
+  _ = machine.start(earlier.program)
+  machine.run_for(5 * Int(earlier.seconds))
+  if machine.is_running() { machine.abort() }
+  while Door.all.all(door => machine.door_lock(door) is not none) { machine.run_one_second() }
+  machine.open(if machine.has_passed() { :clean } else { :dirty })
+  _ = machine.take_out()
+  machine.close(:clean)
+  machine.repair()
+
+  (load, program) = each((gowns, Program.solid_121), (saline, Program.liquid_121))
+  machine.open(:dirty)
+  machine.put_in(Load { ..load, kg: 50 })
+  machine.close(:dirty)
+  expect reason_of(machine.run_cycle(program)) is none
+}
