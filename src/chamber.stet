@@ -63,8 +63,11 @@ pub fn Chamber.read(self) -> Reading {
 
 pub fn Chamber.set(edit self, setting: Setting) { @conditions.apply(setting) }
 
-// A new load is at room temperature, and so is the probe once its load has gone.
-pub fn Chamber.reset_load_probe(edit self) { @load_probe = room_temperature }
+// A load takes its heat and its air with it when it goes, and a new one comes from the room.
+pub fn Chamber.change_load(edit self) {
+  @load_probe = room_temperature
+  @air_in_load = atmosphere
+}
 
 pub fn Chamber.run_one_second(edit self, valves: Valves, load: Load?) {
   @condense_on_walls(if valves is :cool(_) { cooled_wall_rate } else { wall_rate })

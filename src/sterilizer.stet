@@ -153,7 +153,7 @@ pub fn Sterilizer.put_in(edit self, take load: Load) {
   if door is not :dirty { fail Refusal.wrong_door }
   if @load is not none { fail Refusal.occupied }
   @load = load
-  @chamber.reset_load_probe()
+  @chamber.change_load()
 }
 
 // The load leaves by whichever door is open.
@@ -163,7 +163,7 @@ pub fn Sterilizer.take_out(edit self) -> Load {
 
   if @open_door is none { fail Refusal.doors_closed }
   load = @load.take() else fail Refusal.empty
-  @chamber.reset_load_probe()
+  @chamber.change_load()
   load
 }
 
