@@ -240,6 +240,29 @@ test "steam that's lost while the load heats up is reported as weak" {
   expect machine.cycle?.failure?.reason == :weak_steam
 }
 
+test "a leak that takes the pressure in the hold isn't reported as superheat" {
+  var machine = loaded(gowns)
+  _ = machine.start(:solid_134)
+  machine.run_until(:holding)
+  machine.run_for(100)
+  machine.set(:leak(300))
+  machine.run_until(:done)
+  expect machine.cycle?.failure?.reason == :weak_steam
+}
+
+test "pure steam that's cut off and comes back isn't reported as trapped air" {
+  (phase, seconds) = each((cycles.Phase.equalizing, 4), (cycles.Phase.holding, 13))
+  var machine = loaded(Load { ..saline, kg: 40 })
+  _ = machine.start(:liquid_121)
+  machine.run_until(phase)
+  machine.run_for(30)
+  machine.set(:steam_pressure(0))
+  machine.run_for(seconds)
+  machine.repair()
+  machine.run_until(:done)
+  expect machine.cycle?.failure?.reason == :weak_steam and machine.cycle?.failure?.phase == phase
+}
+
 test "a hot liquid keeps its pressure as it cools, and can't boil once it's vented" {
   var machine = loaded(Load { ..saline, kg: each(1, 20, 50) })
   _ = machine.start(:liquid_121)
