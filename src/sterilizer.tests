@@ -372,3 +372,32 @@ test "an ordinary load passes whatever the machine ran before it" (earlier: Earl
   machine.close(:dirty)
   expect reason_of(machine.run_cycle(program)) is none
 }
+
+type Upset = supply(conditions.SupplyPressure) | leak(conditions.Leak) | repair
+type Pause = Int where 1 <= it <= 30
+
+test "pure, saturated steam is never blamed, whatever happens to its pressure" (
+  upsets: List<(Upset, Pause)>,
+) {
+  (load, program) =
+    each((gowns, Program.solid_134), (gowns, Program.solid_121), (saline, Program.liquid_121))
+  var machine = loaded(Load { ..load, kg: 40 })
+  _ = machine.start(program)
+  machine.run_until(each(cycles.Phase.equalizing, cycles.Phase.holding))
+  for (upset, seconds) in upsets {
+    match upset {
+      :supply(pressure) => machine.set(:steam_pressure(pressure))
+      :leak(rate) => machine.set(:leak(rate))
+      :repair => machine.repair()
+    }
+
+    machine.run_for(seconds)
+
+    // A leak would now let real air in.
+    if machine.reading().pressure < gauges.atmosphere { break }
+  }
+
+  machine.repair()
+  machine.run_until(:done)
+  expect machine.cycle?.failure?.reason is not some(:trapped_air | :superheated)
+}
