@@ -24,7 +24,8 @@
 - Opening a door that's open, closing one that's shut and aborting a cycle that has failed but is still winding down all succeed, and change nothing.
 - An abort fails a cycle until it's done, even after a complete hold.
 - Each half of a pulse may take 5 minutes, and heating may take 15. The load then has 10 minutes to come into range, or an hour if it's a liquid.
-- Bad steam fails a cycle from 15 seconds after it reaches its pressure, or from the start of the hold if that's sooner. Before the hold, the reason is `weak_steam` if the pressure has fallen again.
+- Bad steam fails a cycle from 15 seconds after it reaches its pressure, or from the start of the hold if that's sooner.
+- Once the pressure has been reached, `weak_steam` is given in place of `trapped_air`, `superheated` or `cold_load` if it has been more than 1 kPa too low in the last 15 seconds. The probes lag behind a change, whether a leak or the supply caused it.
 - If one reading in the hold has several faults, the reason is the first of `too_cold`, `too_hot`, `trapped_air` and `superheated`.
 - Drying takes 5 minutes. If it doesn't end at 10 kPa or less, the cycle fails with `no_vacuum`, since a leak has drawn unfiltered air over the load.
 - A liquid is in sealed bottles, and doesn't boil away. It's cooled under air pressure to below 90 °C, so its cycle ends a little before its door unlocks.

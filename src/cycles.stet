@@ -66,6 +66,7 @@ pub type Cycle {
   pub readonly program: Program,
   pub readonly load: Load,
   progress: Progress = Progress {},
+  pressure_lost_at: Size? = none,  // The latest second that it was too low, since it was reached.
   pub readonly elapsed: Size = 0,
   pub readonly hold: Hold? = none,
   pub readonly failure: Failure? = none,
@@ -121,12 +122,18 @@ pub type Cycle {
       @failure is not none or @hold?.seconds == full_hold(@program)
   }
 
+  // A loss of pressure is one that the gauge showed.
+  claim if @pressure_lost_at is some(second) {
+    1 <= second <= @elapsed and not programs.is_up_to_pressure(@program, @readings[second - 1])
+  }
+
   // Unless the cycle was aborted, its failure has that second's reading, which bears out the
-  // reason.
+  // reason. Weak steam may have got its pressure back by then.
   claim if @failure is some(failure) and failure.reason is not :aborted {
     1 <= failure.second <= @elapsed
       and failure.gauges == @readings[failure.second - 1]
-      and programs.is_shown(failure.reason, @program, failure.gauges)
+      and (programs.is_shown(failure.reason, @program, failure.gauges)
+        or is_after_a_dip(failure, @program, @readings))
   }
 
   // **The first failure is final.**
@@ -160,6 +167,15 @@ spec fn half_pulses(program: Program, readings: [Reading]) -> Int {
   crest: Kpa = if program is :liquid_121 { 200 } else { 120 }
   has_turned = if before % 2 == 0 { last.pressure <= trough } else { last.pressure >= crest - 1 }
   if has_turned { before + 1 } else { before }
+}
+
+// Whether a failure is for weak steam, with a pressure that was too low in its last 15 seconds.
+spec fn is_after_a_dip(failure: Failure, program: Program, readings: [Reading]) -> Bool {
+  failure.reason is :weak_steam
+    and failure.phase is :equalizing | :holding
+    and any at in max(failure.second - 15, 0)..failure.second {
+      not programs.is_up_to_pressure(program, readings[at])
+    }
 }
 
 spec fn probes_are_within(reading: Reading, low: Celsius, high: Celsius) -> Bool {
@@ -245,6 +261,10 @@ pub fn Cycle.observe(edit self, reading: Reading) {
 
   decision = @decide(reading)
   wind_down = @wind_down_phase()
+  if @phase() is :equalizing | :holding and not has_reached(reading, @program.pressure) {
+    @pressure_lost_at = @elapsed + 1
+  }
+
   @elapsed += 1
   @readings = proof_only(@readings + [reading])
   next: Phase = match decision {
@@ -311,7 +331,7 @@ fn Cycle.decide(self, reading: Reading) -> Decision {
       @wait_for(has_reached(reading, @program.pressure), :equalizing, heating_limit, :weak_steam)
     :equalizing => @decide_while_equalizing(reading)
     :holding => if @program.hold_fault(reading) is some(reason) {
-      :give_up(reason)
+      :give_up(if reason is :too_cold | :too_hot { reason } else { @blame(reason, reading) })
     } else {
       :count_toward_hold
     }
@@ -346,16 +366,18 @@ fn Cycle.wait_for(self, is_ready: Bool, next: Phase, limit: Int, reason: Reason)
 fn Cycle.decide_while_equalizing(self, reading: Reading) -> Decision {
   if @program.hold_fault(reading) is none { return :count_toward_hold }
   if @seconds_in_phase() < settling_time { return :stay }
-
-  // While the pressure falls the probes lag behind it, which would be taken for bad steam.
-  has_pressure = has_reached(reading, @program.pressure)
-  if programs.steam_fault(reading) is some(reason) {
-    return :give_up(if has_pressure { reason } else { :weak_steam })
-  }
+  if programs.steam_fault(reading) is some(reason) { return :give_up(@blame(reason, reading)) }
 
   limit = if @program.is_for_liquids { liquid_equalizing_limit } else { solid_equalizing_limit }
   if @seconds_in_phase() < limit { return :stay }
-  :give_up(if has_pressure { :cold_load } else { :weak_steam })
+  :give_up(@blame(:cold_load, reading))
+}
+
+// The probes lag behind a pressure that falls or comes back, which looks like superheat or air. So
+// the steam is blamed for being weak instead, until they've had time to settle.
+fn Cycle.blame(self, suspect: Reason, reading: Reading) -> Reason {
+  is_settling = @pressure_lost_at is some(second) and @elapsed + 1 - second < settling_time
+  if has_reached(reading, @program.pressure) and not is_settling { suspect } else { :weak_steam }
 }
 
 // A leak that spoils the drying vacuum has drawn unfiltered air over the load.

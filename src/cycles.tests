@@ -134,6 +134,21 @@ test "the steam is judged once the probes have settled" {
   expect cycle.reason() == :trapped_air
 }
 
+test "bad steam is put down to a lost pressure until that has been back for 15 seconds" {
+  (fault, reason) = each(
+    (Reading { ..good, drain: 134.4 }, Reason.trapped_air),
+    (Reading { ..good, chamber: 136.6 }, Reason.superheated),
+  )
+  waiting = each(good, Reading { ..good, load: 130 })  // The first of these starts the hold.
+  seconds_back = each(1, 14, 15)
+  var cycle = at_pressure()
+  cycle.feed(20, waiting)
+  cycle.observe(Reading { ..waiting, pressure: 316.7 })
+  cycle.feed(seconds_back - 1, waiting)
+  cycle.observe(fault)
+  expect cycle.reason() == if seconds_back < 15 { Reason.weak_steam } else { reason }
+}
+
 test "a load that stays cold is blamed only if the pressure is up" {
   (reading, reason) = each(
     (Reading { ..good, load: 130 }, Reason.cold_load),

@@ -33,7 +33,7 @@ pub fn Program.suits(self, kind: LoadKind) -> Bool { @is_for_liquids == (kind is
 // Why a cycle failed.
 pub type Reason =
   | no_vacuum    // The pump didn't reach its trough in time, as when the chamber leaks.
-  | weak_steam   // The steam didn't reach its pressure in time, or lost it before the hold.
+  | weak_steam   // The steam didn't reach its pressure in time, or lost it.
   | trapped_air  // The steam is colder than its pressure says that it should be.
   | superheated  // The steam is hotter than that.
   | cold_load    // The steam was good, but the middle of the load didn't heat up in time.
@@ -53,16 +53,20 @@ pub spec fn is_sterilizing(program: Program, reading: Reading) -> Bool {
     and -1 <= reading.saturation - reading.drain <= 1
 }
 
+pub spec fn is_up_to_pressure(program: Program, reading: Reading) -> Bool {
+  reading.pressure >= if program is :solid_134 { 316.8 } else { 214 }
+}
+
 // Whether the gauges bear out a reason. This too shares nothing with the code that it judges.
 pub spec fn is_shown(reason: Reason, program: Program, reading: Reading) -> Bool {
   low: Celsius = if program is :solid_134 { 134 } else { 121 }
-  is_up_to_pressure = reading.pressure >= if program is :solid_134 { 316.8 } else { 214 }
+  has_pressure = is_up_to_pressure(program, reading)
   match reason {
     :no_vacuum => reading.pressure > if program is :liquid_121 { 110 } else { 10 }
-    :weak_steam => not is_up_to_pressure
-    :trapped_air => min(reading.chamber, reading.drain) < reading.saturation - 1
-    :superheated => max(reading.chamber, reading.drain) > reading.saturation + 1
-    :cold_load => is_up_to_pressure and not is_sterilizing(program, reading)
+    :weak_steam => not has_pressure
+    :trapped_air => has_pressure and min(reading.chamber, reading.drain) < reading.saturation - 1
+    :superheated => has_pressure and max(reading.chamber, reading.drain) > reading.saturation + 1
+    :cold_load => has_pressure and not is_sterilizing(program, reading)
     :too_cold => reading.chamber < low or reading.drain < low or reading.load < low
     :too_hot => reading.chamber > low + 3 or reading.drain > low + 3 or reading.load > low + 3
     :aborted => false
