@@ -185,6 +185,21 @@ test "no door opens during a cycle" {
   expect machine.open(door) fails :under_pressure
 }
 
+test "steam that's left in the chamber can't pull a vacuum through an open door" {
+  var machine = loaded(Load { ..saline, kg: 100 })
+  _ = machine.start(:liquid_121)
+  machine.run_for(24)
+  machine.abort()
+  machine.run_until(:done)
+  machine.open(:dirty)
+  machine.run_for(3)
+  expect machine.reading().pressure == 101.3
+
+  machine.close(:dirty)
+  machine.run_for(1)
+  expect machine.open(:dirty) succeeds
+}
+
 test "a liquid has to cool to 80 °C, whether it passed or failed" {
   door = each(Door.all)
   var machine = loaded(saline)
