@@ -96,8 +96,7 @@ fn Inspector.wait_a_second(edit self) {
   reading = @state.machine.reading()
   expect 1 <= reading.pressure <= 320 and 20 <= reading.coldest() and reading.load <= 136
 
-  // The gauge may sag behind an open door, as the last steam condenses, but it mustn't rise.
-  if not @open_doors.is_empty() { expect reading.pressure <= 103.3 }
+  if not @open_doors.is_empty() { expect reading.pressure == 101.3 }
   if @load?.kind == :liquid {
     expect reading.pressure > 85
     if @state.machine.cycle?.valves() == :vent { expect reading.load < reading.saturation - 5 }
