@@ -32,7 +32,7 @@
 - Every cycle begins by pumping, so a liquid is 3 kPa below the room's pressure for its first second.
 - Steam that's lost before the hold leaves a vacuum as it condenses. A liquid's cycle then fails with `weak_steam` as soon as it's below 95 kPa, and air is let in.
 - A leak draws air in only under vacuum, so a small one doesn't fail a liquid cycle.
-- The pressure is checked as a door opens. The gauge may then sag by a few kPa for some seconds, if steam is still condensing on a cold load.
+- The pressure is checked as a door opens. After a second with a door open, the chamber holds only the room's air.
 - Conditions stay as they were set from one cycle to the next. A value may have two decimal places, or one for `steam_pressure`.
 - The latest 10,000 records are kept. A label may have 200 bytes, and a line 1,024.
 - A connection is closed after 2 hours of silence. A cycle goes on without its client.

@@ -27,12 +27,13 @@ const drain_concentration = 10  // How much richer in air the drain is than the 
 // The steam that a kilojoule condenses, as a pressure in this chamber of 600 liters.
 const kpa_per_kilojoule = 0.14
 
-// What the controller has the machine do.
+// What the chamber is connected to.
 pub type Valves =
   | pump
   | steam(up_to: Kpa)
   | cool(air_up_to: Kpa)  // Compressed air takes the place of the steam that condenses.
   | vent
+  | open_door  // The room's air takes the place of whatever was there.
 
 pub type Chamber {
   pub readonly conditions: Conditions = Conditions {},
@@ -94,6 +95,10 @@ fn Chamber.flow(edit self, valves: Valves, load: Load?) {
     }
     :cool(target) => @air += inflow(air_rate, F64(target), pressure, target)
     :vent => @exchange_with_room(air_rate, load)
+    :open_door => {
+      @air = atmosphere
+      @steam = 0.0
+    }
   }
 }
 

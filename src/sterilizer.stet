@@ -1,5 +1,5 @@
 // The whole machine, and the interlocks on its doors. Other modules can't write its fields.
-import ./chamber { Chamber }
+import ./chamber { Chamber, Valves }
 import ./conditions { Conditions, Setting }
 import ./cycles { Cycle }
 import ./gauges { Celsius, Kpa, Reading }
@@ -208,17 +208,18 @@ pub fn Sterilizer.run_one_second(edit self) {
     @cycle is some(after) and after.readings == before.readings + [@chamber.read()]
   }
 
-  // The chamber does what its cycle says, and is vented whenever none is running.
+  // The chamber does what its cycle says, and is vented or open whenever none is running.
   claim Chamber.run_one_second.calls.size == 1
   claim before Chamber.run_one_second(_, valves, load) {
     load == old @load
       and if old @cycle is some(cycle) and cycle.is_running() {
         valves == cycle.valves()
       } else {
-        valves is :vent
+        if old @open_door is none { valves is :vent } else { valves is :open_door }
       }
   }
 
-  @chamber.run_one_second(@cycle?.valves() else :vent, @load)
+  valves: Valves = if @open_door is none { @cycle?.valves() else :vent } else { :open_door }
+  @chamber.run_one_second(valves, @load)
   if edit @cycle is some(cycle) and cycle.is_running() { cycle.observe(@chamber.read()) }
 }
