@@ -148,6 +148,12 @@ test "the densest textiles and liquids never heat through" {
   expect reason_of(machine.run_cycle(program)) == :cold_load
 }
 
+test "a strong supply doesn't leave air around a heavy liquid" {
+  var machine = loaded(Load { ..saline, kg: 72 })
+  machine.set(:steam_pressure(600))
+  expect reason_of(machine.run_cycle(:liquid_121)) is none
+}
+
 test "a passed load leaves on the clean side, which locks again once the dirty door has opened" {
   var machine = loaded(gowns)
   expect machine.run_cycle(:solid_134).has_passed()
