@@ -422,3 +422,16 @@ test "pure, saturated steam is never blamed, whatever happens to its pressure" (
   machine.run_until(:done)
   expect machine.cycle?.failure?.reason is not some(:trapped_air | :superheated)
 }
+
+type AmpleSupply = Kpa where 350 <= it <= 600
+
+test "a sound machine fails a load only for being too dense" (
+  kind: loads.LoadKind,
+  kg: loads.Kilograms,
+  supply: AmpleSupply,
+) {
+  var machine = loaded(Load { label: "x", kind, kg })
+  machine.set(:steam_pressure(supply))
+  reason = reason_of(machine.run_cycle(each(Program.all.filter(program => program.suits(kind)))))
+  expect reason is none or (reason == :cold_load and kg > 45)
+}
