@@ -155,7 +155,7 @@ pub spec fn full_hold(program: Program) -> Int {
 }
 
 spec fn has_had_all_pulses(program: Program, readings: [Reading]) -> Bool {
-  half_pulses(program, readings) >= 2 * if program is :liquid_121 { 16 } else { 4 }
+  half_pulses(program, readings) >= 2 * if program is :liquid_121 { 17 } else { 4 }
 }
 
 // How often the pressure fell to the trough, or then rose to within 1 kPa of the crest. This shares

@@ -65,7 +65,7 @@ test "every pulse has to reach its trough, and come within 1 kPa of its crest" {
   programs: List<(Program, Int, Kpa, Kpa)> = [
     (:solid_134, 4, 10, 120),
     (:solid_121, 4, 10, 120),
-    (:liquid_121, 16, 110, 200),
+    (:liquid_121, 17, 110, 200),
   ]
   (program, count, trough, crest) = each(programs)
   var cycle = started(program)

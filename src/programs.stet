@@ -22,7 +22,7 @@ pub data Pulses { count: Int, trough: Kpa, crest: Kpa }
 // A vacuum would boil a liquid, so its pulses stay above the room's pressure, and it needs more.
 pub fn Program.pulses(self) -> Pulses {
   if @is_for_liquids {
-    Pulses { count: 16, trough: 110, crest: 200 }
+    Pulses { count: 17, trough: 110, crest: 200 }
   } else {
     Pulses { count: 4, trough: 10, crest: 120 }
   }

@@ -237,6 +237,27 @@ test "after their first second, a liquid's pulses stay above the room's pressure
   }
 }
 
+test "a liquid that gets no steam at all waits at the room's pressure" {
+  var machine = loaded(saline)
+  machine.set(:steam_pressure(0))
+  _ = machine.start(:liquid_121)
+  machine.run_for(299)
+  expect machine.reading().pressure == 101.3
+}
+
+test "a liquid passes if it's run again while the steam of an aborted cycle is condensing" {
+  var machine = loaded(Load { ..saline, kg: 50 })
+  machine.set(:steam_pressure(600))
+  for seconds in [7, 4] {
+    _ = machine.start(:liquid_121)
+    machine.run_for(seconds)
+    machine.abort()
+    machine.run_until(:done)
+  }
+
+  expect reason_of(machine.run_cycle(:liquid_121)) is none
+}
+
 test "losing the steam doesn't leave a liquid under vacuum" {
   var machine = loaded(Load { ..saline, kg: each(1, 20, 100) })
   _ = machine.start(:liquid_121)
@@ -272,7 +293,7 @@ test "a leak that takes the pressure in the hold isn't reported as superheat" {
 }
 
 test "pure steam that's cut off and comes back isn't reported as trapped air" {
-  (phase, seconds) = each((cycles.Phase.equalizing, 4), (cycles.Phase.holding, 13))
+  (phase, seconds) = each((cycles.Phase.equalizing, 5), (cycles.Phase.holding, 17))
   var machine = loaded(Load { ..saline, kg: 40 })
   _ = machine.start(:liquid_121)
   machine.run_until(phase)
