@@ -209,9 +209,9 @@ pub fn Cycle.has_passed(self) -> Bool {
 pub fn Cycle.valves(self) -> Valves {
   claim (result is :vent) == is_venting(self)
 
-  // **A liquid isn't pumped into a vacuum.** In the first second there's no reading to go by.
-  claim if @load.kind is :liquid and result is :pump and @elapsed > 0 {
-    @readings[@elapsed - 1].pressure > 110
+  // **A liquid isn't pumped into a vacuum.** The pump runs only after a reading above 110 kPa.
+  claim if @load.kind is :liquid and result is :pump {
+    @elapsed > 0 and @readings[@elapsed - 1].pressure > 110
   }
 
   // **From its last pulse or its failure until it's vented, a liquid is kept under pressure.**
