@@ -29,7 +29,6 @@
 - If one reading in the hold has several faults, the reason is the first of `too_cold`, `too_hot`, `trapped_air` and `superheated`.
 - Drying takes 5 minutes. If it doesn't end at 10 kPa or less, the cycle fails with `no_vacuum`, since a leak has drawn unfiltered air over the load.
 - A liquid is in sealed bottles, and doesn't boil away. It's cooled under air pressure to below 90 °C, so its cycle ends a little before its door unlocks.
-- Every cycle begins by pumping, so a liquid is 3 kPa below the room's pressure for its first second.
 - Steam that's lost before the hold leaves a vacuum as it condenses. A liquid's cycle then fails with `weak_steam` as soon as it's below 95 kPa, and air is let in.
 - A leak draws air in only under vacuum, so a small one doesn't fail a liquid cycle.
 - The pressure is checked as a door opens. After a second with a door open, the chamber holds only the room's air.

@@ -45,12 +45,7 @@ pub Failure is Json
 pub data Step { second: Size, phase: Phase, gauges: Reading }
 pub Step is Json
 
-type Progress {
-  phase: Phase = :pumping,
-  phase_start: Size = 0,
-  pulses_done: Size = 0,
-  steps: List<Step> = [],
-}
+type Progress { phase: Phase, phase_start: Size = 0, pulses_done: Size = 0, steps: List<Step> = [] }
 
 fn Progress.move_to(edit self, phase: Phase, second: Size, reading: Reading) {
   if phase == @phase { return }
@@ -65,7 +60,7 @@ pub type Cycle {
   pub readonly number: Size,
   pub readonly program: Program,
   pub readonly load: Load,
-  progress: Progress = Progress {},
+  progress: Progress,
   pressure_lost_at: Size? = none,  // The latest second that it was too low, since it was reached.
   pub readonly elapsed: Size = 0,
   pub readonly hold: Hold? = none,
@@ -79,8 +74,8 @@ pub type Cycle {
   claim @progress.phase != if @load.kind is :liquid { Phase.drying } else { Phase.cooling }
 
   // The pump stops as soon as a liquid is down to 110 kPa, which is above the room's pressure.
-  claim if @load.kind is :liquid and @progress.phase is :pumping and @elapsed > 0 {
-    @readings[@elapsed - 1].pressure > 110
+  claim if @load.kind is :liquid and @progress.phase is :pumping {
+    @elapsed > 0 and @readings[@elapsed - 1].pressure > 110
   }
 
   // **The hold is unbroken.** Every reading in it was in range and saturated.
@@ -158,10 +153,10 @@ spec fn has_had_all_pulses(program: Program, readings: [Reading]) -> Bool {
   half_pulses(program, readings) >= 2 * if program is :liquid_121 { 17 } else { 4 }
 }
 
-// How often the pressure fell to the trough, or then rose to within 1 kPa of the crest. This shares
-// no limit with the code that it judges.
+// How often the pressure fell to the trough, or then rose to within 1 kPa of the crest. A liquid
+// starts below its trough. This shares no limit with the code that it judges.
 spec fn half_pulses(program: Program, readings: [Reading]) -> Int {
-  last = readings.last() else return 0
+  last = readings.last() else return if program is :liquid_121 { 1 } else { 0 }
   before = half_pulses(program, readings[..readings.size - 1])
   trough: Kpa = if program is :liquid_121 { 110 } else { 10 }
   crest: Kpa = if program is :liquid_121 { 200 } else { 120 }
@@ -190,7 +185,9 @@ pub fn Cycle.new(number: Size, program: Program, take load: Load) -> Cycle {
   proved require program.suits(load.kind)
   claim not is_venting(result)
 
-  Cycle { number, program, load }
+  // The room's pressure is already below a liquid's trough, and the pump would make it a vacuum.
+  phase: Phase = if program.is_for_liquids { :steaming } else { :pumping }
+  Cycle { number, program, load, progress: Progress { phase } }
 }
 
 pub fn Cycle.phase(self) -> Phase { @progress.phase }

@@ -69,10 +69,13 @@ test "every pulse has to reach its trough, and come within 1 kPa of its crest" {
   ]
   (program, count, trough, crest) = each(programs)
   var cycle = started(program)
-  for _ in 0..count {
-    cycle.observe(at(trough + 0.1))
-    expect cycle.phase() == :pumping
-    cycle.observe(at(trough))
+  for pulse in 0..count {
+    if pulse > 0 or not program.is_for_liquids {  // A liquid starts below its trough.
+      cycle.observe(at(trough + 0.1))
+      expect cycle.phase() == :pumping
+      cycle.observe(at(trough))
+    }
+
     cycle.observe(at(crest - 1.1))
     expect cycle.phase() == :steaming and cycle.valves() == :steam(crest)
     cycle.observe(at(crest - 1))

@@ -223,14 +223,9 @@ test "a liquid has to cool to 80 °C, whether it passed or failed" {
   machine.open(door)
 }
 
-test "after their first second, a liquid's pulses stay above the room's pressure" {
+test "a liquid's pulses stay above the room's pressure" {
   var machine = loaded(Load { ..saline, kg: each(1, 20, 100) })
   _ = machine.start(:liquid_121)
-  machine.run_one_second()
-
-  // A liquid that's run again may be at 90 °C, and even that can't boil in this dip.
-  expect machine.reading().pressure == 98.4 and machine.reading().saturation > 99
-
   while machine.cycle?.phase() != :heating {
     machine.run_one_second()
     expect machine.reading().pressure > 101.3 and machine.is_running()
