@@ -20,6 +20,10 @@ test "a load needs a label, a kind and a weight that fits" {
   expect parse("LOAD {"a".repeat(201)} textiles 5") fails :bad_argument
 }
 
+test "a label that isn't UTF-8 is a bad argument" {
+  expect parse(concat(["LOAD caf", [0xe9], " textiles 5"])) fails :bad_argument
+}
+
 expect parse("START liquid_121") == :start(:liquid_121)
 expect parse("START warm") fails :bad_argument
 expect parse("ADVANCE 86400") == :advance(86_400)
