@@ -49,10 +49,11 @@ test "a setting has to be a number in its range" {
   expect parse("SET {setting}") fails :bad_argument
 }
 
-test "any line is either parsed or refused" (verb: u8, rest: List<u8>) {
+test "any line is parsed or refused, and a known verb is never unknown" (verb: u8, rest: List<u8>) {
   verbs = ["", "OPEN ", "LOAD x liquid ", "START ", "RECORD ", "SET leak ", "ADVANCE "]
-  _ = parse(concat([verbs[Int(verb) % verbs.size], rest])) catch reason {
-    expect reason is :unknown_command | :bad_argument
+  start = verbs[Int(verb) % verbs.size]
+  _ = parse(concat([start, rest])) catch reason {
+    expect reason is :bad_argument or (reason is :unknown_command and start.is_empty())
     return
   }
 }
