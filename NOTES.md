@@ -33,5 +33,5 @@
 - A leak draws air in only under vacuum, so a small one doesn't fail a liquid cycle.
 - The pressure is checked as a door opens. After a second with a door open, the chamber holds only the room's air.
 - Conditions stay as they were set from one cycle to the next. A value may have two decimal places, or one for `steam_pressure`.
-- The latest 10,000 records are kept. A label may have 200 bytes, and a line 1,024.
+- The latest 10,000 records are kept. A label may have 200 bytes of UTF-8, and a line 1,024 bytes.
 - A connection is closed after 2 hours of silence. A cycle goes on without its client.

@@ -22,9 +22,12 @@ pub type Command =
   | advance(Seconds)
 
 pub fn parse(line: [u8]) -> Command {
-  words = (line.utf8() else fail Refusal.unknown_command).words().list()
+  text = line.utf8_lossy()
+  words = text.words().list()
   verb = words.first() else fail Refusal.unknown_command
-  parse_command(verb, words[1..]) else fail Refusal.bad_argument
+  command = parse_command(verb, words[1..]) else fail Refusal.bad_argument
+  if line.utf8() is none { fail Refusal.bad_argument }  // A label mustn't be recorded garbled.
+  command
 }
 
 // Returns none if the verb is known but its arguments are wrong.
