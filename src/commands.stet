@@ -31,6 +31,27 @@ pub fn run(edit state: State, command: Command) -> Text {
     command == :open(door)
   }
 
+  // **A command is accepted when it should be, and then it takes effect.**
+  spec before = old state.machine
+  claim match command {
+    :open(door) => if succeeds {
+      state.machine.open_door == door
+    } else {
+      not sterilizer.is_way_out(before, door)
+    }
+    :close(door) => succeeds and state.machine.open_door != door
+    :load(load) => succeeds == (before.open_door == :dirty and before.load is none)
+      and if succeeds { state.machine.load == load }
+    :unload => succeeds == (before.open_door is not none and before.load is not none)
+      and if succeeds { state.machine.load is none }
+    :start(program) => succeeds == sterilizer.may_start(before, program)
+    :abort => succeeds == before.is_running()
+      and if succeeds { state.machine.cycle?.failure is not none }
+    :advance(seconds) => succeeds and state.clock == old state.clock + seconds
+    :status | :set(_) => succeeds
+    :record(_) => true
+  }
+
   match command {
     :status => return "OK {json.encode(status_of(state))}"
     :open(door) => state.open(door)

@@ -259,6 +259,13 @@ test "an abort is recorded in any phase, and doesn't undo venting" {
   expect cycle.phase() == if phase is :venting { :venting } else { :drying }
 }
 
+test "an abort fails a liquid that's cooling after a full hold" {
+  var cycle = started(:liquid_121)
+  cycle.hurry_to(:cooling)
+  cycle.abort(good_at_121)
+  expect cycle.reason() == :aborted and cycle.valves() == :cool(215)
+}
+
 test "a cycle can be aborted until it's done" {
   var cycle = at_pressure()
   cycle.feed(181, good)

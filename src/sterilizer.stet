@@ -88,6 +88,23 @@ spec fn proper_door(machine: Sterilizer) -> Door {
   if machine.cycle is some(cycle) and cycle.has_passed() { :clean } else { :dirty }
 }
 
+// A program starts if the machine is idle and shut, on a load that suits it and hasn't passed.
+pub spec fn may_start(machine: Sterilizer, program: Program) -> Bool {
+  not machine.is_running()
+    and machine.open_door is none
+    and proper_door(machine) is :dirty
+    and machine.load is some(load)
+    and (load.kind is :liquid) == (program is :liquid_121)
+}
+
+// Whether the machine is idle, shut and safe, and this is the door that its load leaves by.
+pub spec fn is_way_out(machine: Sterilizer, door: Door) -> Bool {
+  machine.open_door is none
+    and not machine.is_running()
+    and is_safe_to_open(machine)
+    and door == proper_door(machine)
+}
+
 pub fn Sterilizer.new() -> Sterilizer { Sterilizer {} }
 
 pub fn Sterilizer.reading(self) -> Reading { @chamber.read() }
@@ -125,13 +142,7 @@ pub fn Sterilizer.door_lock(self, door: Door) -> Refusal? {
 
 pub fn Sterilizer.open(edit self, door: Door) {
   // **No load is trapped.** Once the machine is idle, shut and safe, its proper door opens.
-  claim if old @open_door is none
-      and not old @is_running()
-      and is_safe_to_open(old self)
-      and door == proper_door(old self) {
-    succeeds
-  }
-
+  claim if is_way_out(old self, door) { succeeds }
   claim if succeeds { @open_door == door }
 
   if @door_lock(door) is some(reason) { fail reason }
@@ -171,13 +182,7 @@ pub fn Sterilizer.take_out(edit self) -> Load {
 
 // Returns the new cycle's number.
 pub fn Sterilizer.start(edit self, program: Program) -> Size {
-  // The program starts if the machine is idle and shut, on a load that suits it and hasn't passed.
-  claim succeeds
-    == (not old @is_running()
-      and old @open_door is none
-      and proper_door(old self) is :dirty
-      and old @load is some(load)
-      and (load.kind is :liquid) == (program is :liquid_121))
+  claim succeeds == may_start(old self, program)
   claim if succeeds { result == old @cycles_started + 1 }
   claim if succeeds {
     @cycle is some(cycle)
