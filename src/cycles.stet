@@ -117,6 +117,17 @@ pub type Cycle {
       @failure is not none or @hold?.seconds == full_hold(@program)
   }
 
+  // **Any load but a liquid passes only if it's at 10 kPa or less 5 minutes after its hold.**
+  claim if @load.kind is not :liquid and @failure is none and @hold is some(hold) {
+    dry_at = hold.start + full_hold(@program) + 5 * 60
+    if is_venting(self) {
+      dry_at <= @elapsed and @readings[dry_at - 1].pressure <= 10
+    } else {
+      @progress.phase is :holding
+        or (@progress.phase_start + 5 * 60 == dry_at and @elapsed < dry_at)
+    }
+  }
+
   // A loss of pressure is one that the gauge showed.
   claim if @pressure_lost_at is some(second) {
     1 <= second <= @elapsed and not programs.is_up_to_pressure(@program, @readings[second - 1])
@@ -233,6 +244,9 @@ pub fn Cycle.valves(self) -> Valves {
 pub fn Cycle.observe(edit self, reading: Reading) {
   require @is_running()
   claim @readings == old @readings + [reading]
+
+  // Only a client aborts a cycle.
+  claim if old @failure is none { @failure?.reason != :aborted }
 
   // **A liquid isn't left in a vacuum** while it waits for its hold. Cooling lets air in.
   spec is_liquid_in_vacuum = (old @load).kind is :liquid and reading.pressure < 95

@@ -202,7 +202,7 @@ test "a liquid has an hour to come into range" {
 
 test "drying takes 5 minutes, and has to end at 10 kPa or less" {
   pressure = each(Kpa(10), Kpa(10.1))
-  var cycle = started()
+  var cycle = started(each(Program.solid_134, Program.solid_121))
   cycle.hurry_to(:drying)
   cycle.feed(299, at(pressure))
   expect cycle.phase() == :drying and cycle.valves() == :pump and cycle.reason() is none
