@@ -212,6 +212,14 @@ test "the clock keeps real time by default, and ADVANCE adds to it" {
   })
 }
 
+test "the clock catches up after a pause that's worth several days" {
+  with_server_at(100, () => {
+    wait(2h, jumps: 2)
+    wait(1s)
+    expect 720_100 <= simulated_clock() <= 720_120
+  })
+}
+
 test "at speed 0 the clock stands still" {
   with_server(() => {
     wait(1m)
