@@ -5,8 +5,9 @@
 - **Does a broken hold start again?** Here it doesn't. The cycle fails.
 - **May a passed load go back out on the dirty side?** Here it may not, since its proper door is the clean one. Any other load can leave only on the dirty side.
 - **What is weak steam?** It could be a low supply pressure, air in the steam, or steam that's superheated. Tests can add each of them.
-- **May a liquid's pulses take it above its boiling point?** Here they may, since it's in sealed bottles. A load of 1 kg heats so fast that it's up to 15 °C above at a trough.
+- **May a liquid be above its boiling point during a cycle?** Here it may, since it's in sealed bottles. A load of 1 kg heats so fast that it's 15 °C above at a trough. If the steam is lost while equalizing, 20 kg can be at 114 °C as the chamber reaches 95 kPa, which is 16 °C above. The alternative is to fail the cycle and let air in as soon as the load is hotter than `saturation`, with gentler pulses for light loads.
 - **Should a liquid's cycle wait for lost steam to come back?** Here it waits only until the chamber is below 95 kPa, and then fails, so that the liquid isn't left under vacuum.
+- **Should any leak fail a cycle?** Here a leak is found only by its effects. A solid load passes with `leak 1`, or with `leak 10` from the hold on, though that draws some air over it as it dries. A liquid passes with `leak 300`, since it's never under vacuum. The alternative is a leak test in every cycle.
 
 ## Rules that must always hold
 1. The clean door opens only after a cycle has passed, and only on the load that went through it.
@@ -30,8 +31,7 @@
 - Drying takes 5 minutes. If it doesn't end at 10 kPa or less, the cycle fails with `no_vacuum`, since a leak has drawn unfiltered air over the load.
 - A liquid is in sealed bottles, and doesn't boil away. It's cooled under air pressure to below 90 °C, so its cycle ends a little before its door unlocks.
 - Steam that's lost before the hold leaves a vacuum as it condenses. A liquid's cycle then fails with `weak_steam` as soon as it's below 95 kPa, and air is let in.
-- A leak draws air in only under vacuum, so a small one doesn't fail a liquid cycle.
 - The pressure is checked as a door opens. After a second with a door open, the chamber holds only the room's air.
 - Conditions stay as they were set from one cycle to the next. A value may have two decimal places, or one for `steam_pressure`.
 - The latest 10,000 records are kept. A label may have 200 bytes of UTF-8, and a line 1,024 bytes.
-- A connection is closed after 2 hours of silence. A cycle goes on without its client.
+- A connection is closed after 2 hours of silence, or if a line takes over 30 seconds to arrive. A cycle goes on without its client.
