@@ -34,6 +34,8 @@ type Inspector {
   entries: List<Entry> = [],
 }
 
+fn is_test(program: Program) -> Bool { program is :bowie_dick }
+
 fn Inspector.is_accepted(edit self, command: Command) -> Bool {
   _ = run(edit @state, command) catch _ { return false }
   true
@@ -62,7 +64,12 @@ fn Inspector.perform(edit self, action: Action) {
     :set(setting) => expect @is_accepted(:set(setting))
     :wait(seconds) => for _ in 0..seconds { @wait_a_second() }
     :load_and_start(program, kg) => {
-      kind: LoadKind = if program.is_for_liquids { :liquid } else { :textiles }
+      kind: LoadKind = match program {
+        :solid_134 | :solid_121 => :textiles
+        :liquid_121 => :liquid
+        :bowie_dick => :test_pack
+      }
+
       actions: List<Action> = [:open(:dirty), :load(kind, kg), :close(:dirty), :start(program)]
       for part in actions { @perform(part) }
     }
@@ -106,7 +113,7 @@ fn Inspector.wait_a_second(edit self) {
   if was_running and not @state.machine.is_running() {
     record = @state.record(@state.machine.cycles_started)
     expect record.load == @load
-    @is_clean = record.outcome is :passed
+    @is_clean = record.outcome is :passed and not is_test(record.program)
   }
 }
 

@@ -157,7 +157,7 @@ pub type Cycle {
 spec fn is_venting(cycle: Cycle) -> Bool { cycle.progress.phase is :venting | :done }
 
 pub spec fn full_hold(program: Program) -> Int {
-  if program is :solid_134 { 3 * 60 } else { 15 * 60 }
+  if program is :solid_134 { 3 * 60 } else if program is :bowie_dick { 210 } else { 15 * 60 }
 }
 
 spec fn has_had_all_pulses(program: Program, readings: [Reading]) -> Bool {
@@ -212,6 +212,13 @@ pub fn Cycle.has_passed(self) -> Bool {
   claim if result { @hold?.seconds == full_hold(@program) }
 
   not @is_running() and @failure is none
+}
+
+// A test sterilizes nothing, even if it passes.
+pub fn Cycle.has_sterilized(self) -> Bool {
+  claim result == (@has_passed() and programs.is_for_loads(@program))
+
+  @has_passed() and not @program.is_test
 }
 
 pub fn Cycle.valves(self) -> Valves {

@@ -13,8 +13,8 @@ const good_at_121 = Reading {
 const vented = Reading { pressure: 101.3, saturation: 99.97, chamber: 40, drain: 20, load: 60 }
 
 fn started(program: Program = :solid_134) -> Cycle {
-  kind: loads.LoadKind = if program is :liquid_121 { :liquid } else { :instruments }
-  Cycle(1, program, Load { label: "x", kind, kg: 5 })
+  kind = loads.LoadKind.all.first_where(kind => program.suits(kind)) else panic("one suits it")
+  Cycle(1, program, Load { label: "x", kind, kg: 7 })
 }
 
 fn at(pressure: Kpa) -> Reading { Reading { ..vented, pressure } }
@@ -45,7 +45,7 @@ fn Cycle.hurry_to(edit self, phase: Phase) {
   while @phase() != phase {
     @observe(match @phase() {
       :pumping | :drying => at(@program.pulses().trough)
-      :steaming | :heating | :equalizing | :holding => if @program is :solid_134 {
+      :steaming | :heating | :equalizing | :holding => if @program.temperature == 134 {
         good
       } else {
         good_at_121
@@ -66,6 +66,7 @@ test "every pulse has to reach its trough, and come within 1 kPa of its crest" {
     (:solid_134, 4, 10, 120),
     (:solid_121, 4, 10, 120),
     (:liquid_121, 17, 110, 200),
+    (:bowie_dick, 4, 10, 120),
   ]
   (program, count, trough, crest) = each(programs)
   var cycle = started(program)

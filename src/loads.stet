@@ -12,7 +12,10 @@ pub table LoadKind | specific_heat: F64 | lag_per_kg: F64 {
   instruments      | 0.5                | 0.8
   textiles         | 1.4                | 1.0
   liquid           | 4.2                | 12.0
+  test_pack        | 1.4                | 1.0  // It's made of textiles.
 }
+
+pub const test_pack_kg = 7
 
 pub data Load { label: Label, kind: LoadKind, kg: Kilograms }
 pub Load is Json
@@ -28,7 +31,7 @@ pub fn Load.cooling_lag(self) -> F64 { 300.0 + @heating_lag() }
 // How freely air leaves the load's middle, from 1 for an open tray down toward 0.
 pub fn Load.permeability(self) -> F64 {
   match @kind {
-    :textiles => 1.0 / (1.0 + (F64(@kg) / 35.0).powi(2))
+    :textiles | :test_pack => 1.0 / (1.0 + (F64(@kg) / 35.0).powi(2))
     :instruments | :liquid => 1.0
   }
 }

@@ -2,6 +2,7 @@
 import json
 import tasks
 import server/scenarios { checkpoint, send_sigterm, wait, write_bytes }
+import ./records { Record }
 
 with scenarios
 
@@ -273,5 +274,35 @@ test "a shutdown doesn't wait for an idle client" {
     expect since.exit_codes() == [0]
     elapsed_ms = checkpoint().at - since.at
     expect elapsed_ms < 1000
+  })
+}
+
+// ## Testing the machine
+
+// Sends commands that all have to be accepted.
+fn perform(commands: [Str]) {
+  for command in commands { expect send("tester", command).starts_with("OK") }
+}
+
+fn record_of(cycle: Int) -> Record {
+  json.decode<Record>(send("tracker", "RECORD {cycle}").trim_prefix("OK "))
+}
+
+test "a good pack passes once, and leaves on the dirty side" {
+  with_server(() => {
+    perform(["OPEN dirty"])
+    expect send("porter", "LOAD p test_pack 8") == "ERR bad_argument"
+    perform(["LOAD p test_pack 7", "CLOSE dirty"])
+    expect send("tracker", "START solid_134") == "ERR wrong_program"
+    expect send("tracker", "START bowie_dick") == "OK 1"
+    perform(["ADVANCE 5000"])
+    expect record_of(1).outcome == :passed and record_of(1).hold?.seconds == 210
+
+    expect send("tracker", "START bowie_dick") == "ERR pack_used"
+    expect send("nurse", "OPEN clean") == "ERR not_passed"
+    perform(["OPEN dirty"])
+    expect send("porter", "UNLOAD") == `OK {"label":"p","kind":"test_pack","kg":7}`
+    perform(["CLOSE dirty"])
+    expect send("tracker", "START bowie_dick") == "ERR empty"
   })
 }

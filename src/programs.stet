@@ -7,14 +7,20 @@ const band: Celsius = 3  // How far above its program's temperature a probe may 
 const saturation_tolerance: Celsius = 1
 
 // The pressure is that of saturated steam in the middle of the band.
-pub table Program | temperature: Celsius | pressure: Kpa | hold_seconds: Int
-    | is_for_liquids: Bool {
-  solid_134  | 134 | 317.8 | 180 | false
-  solid_121  | 121 | 215.0 | 900 | false
-  liquid_121 | 121 | 215.0 | 900 | true
+pub table Program | temperature: Celsius | pressure: Kpa | hold_seconds: Int | is_for_liquids: Bool
+    | is_test: Bool {
+  solid_134  | 134 | 317.8 | 180 | false | false
+  solid_121  | 121 | 215.0 | 900 | false | false
+  liquid_121 | 121 | 215.0 | 900 | true  | false
+  bowie_dick | 134 | 317.8 | 210 | false | true
 }
 
 pub Program is Json
+
+// Whether a program sterilizes a load. The others test the machine.
+pub spec fn is_for_loads(program: Program) -> Bool {
+  program is :solid_134 | :solid_121 | :liquid_121
+}
 
 // Each pulse pumps the chamber down to the trough, and fills it with steam to the crest.
 pub data Pulses { count: Int, trough: Kpa, crest: Kpa }
@@ -28,7 +34,13 @@ pub fn Program.pulses(self) -> Pulses {
   }
 }
 
-pub fn Program.suits(self, kind: LoadKind) -> Bool { @is_for_liquids == (kind is :liquid) }
+pub fn Program.suits(self, kind: LoadKind) -> Bool {
+  match self {
+    :solid_134 | :solid_121 => kind is :instruments | :textiles
+    :liquid_121 => kind is :liquid
+    :bowie_dick => kind is :test_pack
+  }
+}
 
 // Why a cycle failed.
 pub type Reason =
@@ -45,7 +57,7 @@ pub Reason is Json
 
 // What the hold asks of a reading. This shares no helper or limit with the code that it judges.
 pub spec fn is_sterilizing(program: Program, reading: Reading) -> Bool {
-  low: Celsius = if program is :solid_134 { 134 } else { 121 }
+  low: Celsius = if program is :solid_134 | :bowie_dick { 134 } else { 121 }
   low <= reading.chamber <= low + 3
     and low <= reading.drain <= low + 3
     and low <= reading.load <= low + 3
@@ -54,12 +66,12 @@ pub spec fn is_sterilizing(program: Program, reading: Reading) -> Bool {
 }
 
 pub spec fn is_up_to_pressure(program: Program, reading: Reading) -> Bool {
-  reading.pressure >= if program is :solid_134 { 316.8 } else { 214 }
+  reading.pressure >= if program is :solid_134 | :bowie_dick { 316.8 } else { 214 }
 }
 
 // Whether the gauges bear out a reason. This too shares nothing with the code that it judges.
 pub spec fn is_shown(reason: Reason, program: Program, reading: Reading) -> Bool {
-  low: Celsius = if program is :solid_134 { 134 } else { 121 }
+  low: Celsius = if program is :solid_134 | :bowie_dick { 134 } else { 121 }
   has_pressure = is_up_to_pressure(program, reading)
   match reason {
     :no_vacuum => reading.pressure > if program is :liquid_121 { 110 } else { 10 }

@@ -60,11 +60,13 @@ fn parse_whole_number(arguments: [Str]) -> Int? { (try only(arguments)).parse_di
 
 fn parse_load(arguments: [Str]) -> Load? {
   [label, kind, kg] = arguments else return none
-  Load {
+  load = Load {
     label: try Label.of(label),
     kind: try LoadKind.from_name(kind),
     kg: try Kilograms.of(try kg.parse_digits(10)),
   }
+
+  if load.kind is :test_pack and load.kg != loads.test_pack_kg { none } else { load }
 }
 
 fn parse_setting(arguments: [Str]) -> Setting? {

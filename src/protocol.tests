@@ -20,6 +20,11 @@ test "a load needs a label, a kind and a weight that fits" {
   expect parse("LOAD {"a".repeat(201)} textiles 5") fails :bad_argument
 }
 
+test "a test pack weighs 7 kg" {
+  expect parse("LOAD p test_pack 7") == :load(Load { label: "p", kind: :test_pack, kg: 7 })
+  expect parse("LOAD p test_pack {each(1, 6, 8, 100)}") fails :bad_argument
+}
+
 test "a label that isn't UTF-8 is a bad argument" {
   expect parse(concat(["LOAD caf", [0xe9], " textiles 5"])) fails :bad_argument
 }

@@ -6,7 +6,7 @@ pub type Refusal =
   | under_pressure  // or under vacuum
   | running
   | liquid_too_hot
-  | not_passed          // No cycle has passed since the dirty door was last open.
+  | not_passed          // No load has passed since the dirty door was last open.
   | passed_load_inside  // All that can be done with it is to take it out on the clean side.
   | doors_closed
   | wrong_door  // A load goes in only on the dirty side.
@@ -14,6 +14,7 @@ pub type Refusal =
   | empty
   | door_open
   | wrong_program
+  | pack_used
   | not_running
   | no_such_cycle
   | expired

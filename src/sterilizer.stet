@@ -17,10 +17,15 @@ pub type Sterilizer {
   pub readonly load: Load? = none,
   pub readonly cycle: Cycle? = none,  // The latest one since the dirty door was last open.
   pub readonly cycles_started: Size = 0,
+  is_load_used: Bool = false,  // Whether a cycle has started since the latest load went in.
   chamber: Chamber = Chamber(),
 }
-  // **The clean door is open only after a pass,** and the dirty door cancels a pass.
-  claim if @open_door == :clean { @cycle is some(cycle) and cycle.has_passed() }
+  // **The clean door is open only after a load has passed,** and never after a test. The dirty
+  // door cancels a pass.
+  claim if @open_door == :clean {
+    @cycle is some(cycle) and cycle.has_passed() and programs.is_for_loads(cycle.program)
+  }
+
   claim if @open_door == :dirty { @cycle is none }
 
   // **The load inside is the one that went through the cycle.**
@@ -69,6 +74,14 @@ pub type Sterilizer {
     if old @load is not none and proper_door(old self) is :clean { proper_door(self) is :clean }
   }
 
+  // A load counts as used from its first start, for as long as it's inside.
+  claim every method {
+    if @load is not none {
+      @is_load_used
+        == (old @load is not none and (old @is_load_used or @cycles_started > old @cycles_started))
+    }
+  }
+
   // **Only time cools a load or lets the pressure out,** so no command can fool an interlock.
   claim every method except [run_one_second] {
     if @load == old @load { chamber.has_same_contents(@chamber, old @chamber) }
@@ -85,16 +98,19 @@ spec fn is_safe_to_open(machine: Sterilizer) -> Bool {
 }
 
 spec fn proper_door(machine: Sterilizer) -> Door {
-  if machine.cycle is some(cycle) and cycle.has_passed() { :clean } else { :dirty }
+  if machine.cycle is some(cycle) and cycle.has_sterilized() { :clean } else { :dirty }
 }
 
 // A program starts if the machine is idle and shut, on a load that suits it and hasn't passed.
+// A test pack has to be new.
 pub spec fn may_start(machine: Sterilizer, program: Program) -> Bool {
   not machine.is_running()
     and machine.open_door is none
     and proper_door(machine) is :dirty
     and machine.load is some(load)
     and (load.kind is :liquid) == (program is :liquid_121)
+    and (load.kind is :test_pack) == (program is :bowie_dick)
+    and not (program is :bowie_dick and machine.is_load_used)
 }
 
 // Whether the machine is idle, shut and safe, and this is the door that its load leaves by.
@@ -115,9 +131,9 @@ pub fn Sterilizer.set(edit self, setting: Setting) { @chamber.set(setting) }
 
 pub fn Sterilizer.is_running(self) -> Bool { @cycle is some(cycle) and cycle.is_running() }
 
-fn Sterilizer.has_passed(self) -> Bool { @cycle is some(cycle) and cycle.has_passed() }
+fn Sterilizer.is_clean(self) -> Bool { @cycle is some(cycle) and cycle.has_sterilized() }
 
-fn Sterilizer.holds_passed_load(self) -> Bool { @has_passed() and @load is not none }
+fn Sterilizer.holds_passed_load(self) -> Bool { @is_clean() and @load is not none }
 
 // ## Doors
 
@@ -135,7 +151,7 @@ pub fn Sterilizer.door_lock(self, door: Door) -> Refusal? {
   if @is_running() { return :running }
   if @load?.kind == :liquid and reading.load > max_liquid_temperature { return :liquid_too_hot }
   match door {
-    :clean => if @has_passed() { none } else { :not_passed }
+    :clean => if @is_clean() { none } else { :not_passed }
     :dirty => if @holds_passed_load() { :passed_load_inside } else { none }
   }
 }
@@ -164,6 +180,7 @@ pub fn Sterilizer.put_in(edit self, take load: Load) {
   if door is not :dirty { fail Refusal.wrong_door }
   if @load is not none { fail Refusal.occupied }
   @load = load
+  @is_load_used = false
   @chamber.change_load()
 }
 
@@ -196,6 +213,8 @@ pub fn Sterilizer.start(edit self, program: Program) -> Size {
   load = @load else fail Refusal.empty
   if @holds_passed_load() { fail Refusal.passed_load_inside }
   if not program.suits(load.kind) { fail Refusal.wrong_program }
+  if load.kind is :test_pack and @is_load_used { fail Refusal.pack_used }
+  @is_load_used = true
   @cycles_started += 1
   @cycle = Cycle(@cycles_started, program, load)
   @cycles_started

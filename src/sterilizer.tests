@@ -1,5 +1,6 @@
 const gowns = Load { label: "gowns", kind: :textiles, kg: 10 }
 const saline = Load { label: "saline", kind: :liquid, kg: 20 }
+const pack = Load { label: "pack", kind: :test_pack, kg: 7 }
 
 fn loaded(load: Load) -> Sterilizer {
   var machine = Sterilizer()
@@ -388,7 +389,12 @@ data EarlierCycle { program: Program, kg: loads.Kilograms, conditions: Condition
 
 // These are the heaviest loads that "ordinary loads pass" runs on a new machine.
 test "an ordinary load passes whatever the machine ran before it" (earlier: EarlierCycle) {
-  kind: loads.LoadKind = if earlier.program.is_for_liquids { :liquid } else { :textiles }
+  kind: loads.LoadKind = match earlier.program {
+    :solid_134 | :solid_121 => :textiles
+    :liquid_121 => :liquid
+    :bowie_dick => :test_pack
+  }
+
   var machine = loaded(Load { label: "earlier", kind, kg: earlier.kg })
   machine.set(:leak(earlier.conditions.leak))
   machine.set(:steam_pressure(earlier.conditions.steam_pressure))
@@ -398,7 +404,7 @@ test "an ordinary load passes whatever the machine ran before it" (earlier: Earl
   machine.run_for(5 * Int(earlier.seconds))
   if machine.is_running() { machine.abort() }
   while Door.all.all(door => machine.door_lock(door) is not none) { machine.run_one_second() }
-  machine.open(if machine.has_passed() { :clean } else { :dirty })
+  machine.open(if machine.is_clean() { :clean } else { :dirty })
   _ = machine.take_out()
   machine.close(:clean)
   machine.repair()
@@ -450,4 +456,60 @@ test "a sound machine fails a load only for being too dense" (
   machine.set(:steam_pressure(supply))
   reason = reason_of(machine.run_cycle(each(Program.all.filter(program => program.suits(kind)))))
   expect reason is none or (reason == :cold_load and kg > 45)
+}
+
+// ## The Bowie-Dick test
+
+test "a pack suits only bowie_dick, which suits nothing else" {
+  var machine = loaded(pack)
+  expect machine.start(each(Program.all.filter(p => p is not :bowie_dick))) fails :wrong_program
+  machine = loaded(each(Load { ..gowns, kg: 7 }, Load { ..gowns, kind: :instruments }, saline))
+  expect machine.start(:bowie_dick) fails :wrong_program
+}
+
+test "bowie_dick runs as solid_134 does on 7 kg of textiles, but holds for 30 seconds more" (
+  setting: Setting?,
+) {
+  var tested = loaded(pack), plain = loaded(Load { ..gowns, kg: 7 })
+  if setting is some(fault) {
+    tested.set(fault)
+    plain.set(fault)
+  }
+
+  _ = tested.start(:bowie_dick)
+  _ = plain.start(:solid_134)
+  while plain.is_running() and plain.cycle?.hold?.seconds != 180 {
+    tested.run_one_second()
+    plain.run_one_second()
+    expect tested.reading() == plain.reading() and tested.cycle?.failure == plain.cycle?.failure
+  }
+
+  if setting is none {
+    tested.run_until(:done)
+    expect tested.cycle?.hold?.seconds == 210 and tested.cycle?.failure is none
+  }
+}
+
+test "a pack is good for one start however that ends, and leaves on the dirty side" {
+  var machine = loaded(pack)
+  ending = each("pass", "fail", "abort")
+  if ending == "fail" { machine.set(:steam_air(1)) }
+  _ = machine.start(:bowie_dick)
+  if ending == "abort" { machine.abort() }
+  machine.run_until(:done)
+  expect machine.cycle?.has_passed() == (ending == "pass")
+  expect machine.start(:bowie_dick) fails :pack_used
+  expect machine.start(:solid_134) fails :wrong_program
+  expect machine.open(:clean) fails :not_passed
+
+  machine.open(:dirty)
+  expect machine.put_in(pack) fails :occupied
+  machine.close(:dirty)
+  expect machine.start(:bowie_dick) fails :pack_used
+
+  machine.open(:dirty)
+  expect machine.take_out() == pack
+  machine.put_in(pack)
+  machine.close(:dirty)
+  expect machine.start(:bowie_dick) == 2
 }
