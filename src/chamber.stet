@@ -33,6 +33,7 @@ pub type Valves =
   | steam(up_to: Kpa)
   | cool(air_up_to: Kpa)  // Compressed air takes the place of the steam that condenses.
   | vent
+  | shut
   | open_door  // The room's air takes the place of whatever was there.
 
 pub type Chamber {
@@ -95,6 +96,7 @@ fn Chamber.flow(edit self, valves: Valves, load: Load?) {
     }
     :cool(target) => @air += inflow(air_rate, F64(target), pressure, target)
     :vent => @exchange_with_room(air_rate, load)
+    :shut => {}
     :open_door => {
       @air = atmosphere
       @steam = 0.0

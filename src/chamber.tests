@@ -81,6 +81,6 @@ test "a leak raises a deep vacuum by about its rate" {
   var chamber = Chamber()
   chamber.run_for(600, :pump)
   chamber.set(:leak(2))
-  chamber.run_for(60, :steam(0))  // This leaves the chamber sealed.
+  chamber.run_for(60, :shut)
   expect chamber.read().pressure == 4.9
 }

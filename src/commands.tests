@@ -34,7 +34,7 @@ type Inspector {
   entries: List<Entry> = [],
 }
 
-fn is_test(program: Program) -> Bool { program is :bowie_dick }
+fn is_test(program: Program) -> Bool { program is :leak_test | :bowie_dick }
 
 fn Inspector.is_accepted(edit self, command: Command) -> Bool {
   _ = run(edit @state, command) catch _ { return false }
@@ -64,13 +64,14 @@ fn Inspector.perform(edit self, action: Action) {
     :set(setting) => expect @is_accepted(:set(setting))
     :wait(seconds) => for _ in 0..seconds { @wait_a_second() }
     :load_and_start(program, kg) => {
-      kind: LoadKind = match program {
-        :solid_134 | :solid_121 => :textiles
-        :liquid_121 => :liquid
-        :bowie_dick => :test_pack
+      loading: Action = match program {
+        :solid_134 | :solid_121 => :load(:textiles, kg)
+        :liquid_121 => :load(:liquid, kg)
+        :leak_test => :unload
+        :bowie_dick => :load(:test_pack, 7)
       }
 
-      actions: List<Action> = [:open(:dirty), :load(kind, kg), :close(:dirty), :start(program)]
+      actions: List<Action> = [:open(:dirty), loading, :close(:dirty), :start(program)]
       for part in actions { @perform(part) }
     }
     :finish_cycle => {
@@ -170,7 +171,9 @@ test "no session breaks a rule or traps a load" (actions: List<Action>) {
 
 test "every cycle ends at the extremes of every setting, whenever they're set" {
   var inspector = Inspector {}
-  inspector.perform(:load_and_start(each(Program.solid_134, Program.liquid_121), each(1, 100)))
+  inspector.perform(
+    :load_and_start(each(Program.solid_134, Program.liquid_121, Program.leak_test), each(1, 100))
+  )
   for _ in 0..each(0, 2) { inspector.perform(:wait(240)) }
   inspector.perform(:set(:leak(each(0, 1000))))
   inspector.perform(:set(:steam_pressure(each(0, 600))))

@@ -14,13 +14,22 @@ const settling_time = 15  // The bare probes need this long to catch up with the
 const solid_equalizing_limit = 600
 const liquid_equalizing_limit = 3600
 const drying_time = 300
+const leak_pumping_limit = 300
+const leak_settling_time = 300
+const leak_measuring_time = 600
 
 const pressure_tolerance: Kpa = 1        // A pressure this close to its target has reached it.
 const venting_temperature: Celsius = 90  // Below this, a liquid won't boil at the room's pressure.
 const min_liquid_pressure: Kpa = 95      // The pump never takes a liquid this low.
 
+// A leak test pumps down to the first of these, and may settle as high as the second.
+const leak_test_vacuum: Kpa = 7
+const max_settled_pressure: Kpa = 10
+const max_rise: Kpa = 1.3
+
 // In order, except that the first two repeat, and that a load is either dried or cooled. A failure
-// skips ahead to that, so that the chamber always ends up safe to open.
+// skips ahead to that, so that the chamber always ends up safe to open. A leak test goes from
+// pumping to settling, and its failure skips to venting.
 pub type Phase =
   | pumping
   | steaming
@@ -29,6 +38,8 @@ pub type Phase =
   | holding
   | drying
   | cooling
+  | settling
+  | measuring
   | venting
   | done
 
@@ -59,22 +70,31 @@ fn Progress.move_to(edit self, phase: Phase, second: Size, reading: Reading) {
 pub type Cycle {
   pub readonly number: Size,
   pub readonly program: Program,
-  pub readonly load: Load,
+  pub readonly load: Load?,  // A leak test has none.
   progress: Progress,
   pressure_lost_at: Size? = none,  // The latest second that it was too low, since it was reached.
   pub readonly elapsed: Size = 0,
   pub readonly hold: Hold? = none,
+  pub readonly rise: Kpa? = none,  // Over the whole of a leak test's measuring.
   pub readonly failure: Failure? = none,
   pub readonly readings: ProofOnly<List<Reading>> = proof_only([]),  // The first is at second 1.
 }
   claim @readings.size == @elapsed
 
   // A liquid gets its own program, and is cooled where any other load is dried.
-  claim (@program is :liquid_121) == (@load.kind is :liquid)
-  claim @progress.phase != if @load.kind is :liquid { Phase.drying } else { Phase.cooling }
+  claim (@program is :liquid_121) == (@load?.kind == :liquid)
+  claim @progress.phase != if @load?.kind == :liquid { Phase.drying } else { Phase.cooling }
+
+  // A leak test alone has no load. It has no steam, hold or drying, and nothing else measures.
+  claim (@program is :leak_test) == (@load is none)
+  claim if @program is :leak_test {
+    @hold is none and @progress.phase is :pumping | :settling | :measuring | :venting | :done
+  } else {
+    @rise is none and @progress.phase is not :settling | :measuring
+  }
 
   // The pump stops as soon as a liquid is down to 110 kPa, which is above the room's pressure.
-  claim if @load.kind is :liquid and @progress.phase is :pumping {
+  claim if @load?.kind == :liquid and @progress.phase is :pumping {
     @elapsed > 0 and @readings[@elapsed - 1].pressure > 110
   }
 
@@ -100,25 +120,28 @@ pub type Cycle {
 
   // Until then, the controller's count of pulses agrees with the gauge.
   claim match @progress.phase {
-    :pumping => half_pulses(@program, @readings) == 2 * @progress.pulses_done
+    :pumping =>
+      @program is :leak_test or half_pulses(@program, @readings) == 2 * @progress.pulses_done
     :steaming => half_pulses(@program, @readings) == 2 * @progress.pulses_done + 1
     :heating | :equalizing => has_had_all_pulses(@program, @readings)
-    :holding | :drying | :cooling | :venting | :done => true
+    :holding | :drying | :cooling | :settling | :measuring | :venting | :done => true
   }
 
-  // **A cycle gets past its hold only by finishing it or by failing.**
+  // **A cycle gets past its hold, or its measuring, only by finishing it or by failing.**
   claim match @progress.phase {
-    :pumping | :steaming | :heating | :equalizing => @hold is none and @failure is none
+    :pumping | :steaming | :heating | :equalizing | :settling | :measuring =>
+      @hold is none and @rise is none and @failure is none
     :holding => @hold is some(hold)
       and hold.start + hold.seconds == @elapsed
       and hold.seconds < full_hold(@program)
       and @failure is none
-    :drying | :cooling | :venting | :done =>
-      @failure is not none or @hold?.seconds == full_hold(@program)
+    :drying | :cooling | :venting | :done => @failure is not none
+      or @hold?.seconds == full_hold(@program)
+      or (@rise is some(rise) and rise <= 1.3)
   }
 
   // **Any load but a liquid passes only if it's at 10 kPa or less 5 minutes after its hold.**
-  claim if @load.kind is not :liquid and @failure is none and @hold is some(hold) {
+  claim if @load?.kind != :liquid and @failure is none and @hold is some(hold) {
     dry_at = hold.start + full_hold(@program) + 5 * 60
     if is_venting(self) {
       dry_at <= @elapsed and @readings[dry_at - 1].pressure <= 10
@@ -134,12 +157,14 @@ pub type Cycle {
   }
 
   // Unless the cycle was aborted, its failure has that second's reading, which bears out the
-  // reason. Weak steam may have got its pressure back by then.
+  // reason. Weak steam may have got its pressure back by then, and a leak may show only in the
+  // rise.
   claim if @failure is some(failure) and failure.reason is not :aborted {
     1 <= failure.second <= @elapsed
       and failure.gauges == @readings[failure.second - 1]
       and (programs.is_shown(failure.reason, @program, failure.gauges)
-        or is_after_a_dip(failure, @program, @readings))
+        or is_after_a_dip(failure, @program, @readings)
+        or (failure.reason is :leak and @rise is some(rise) and rise > 1.3))
   }
 
   // **The first failure is final.**
@@ -149,7 +174,7 @@ pub type Cycle {
 
   // **A liquid is vented only on a reading below 90 °C,** however its cycle went.
   claim every method {
-    if @load.kind is :liquid and is_venting(self) and not is_venting(old self) {
+    if @load?.kind == :liquid and is_venting(self) and not is_venting(old self) {
       @elapsed == old @elapsed + 1 and @readings[@elapsed - 1].load < 90
     }
   }
@@ -192,8 +217,8 @@ spec fn a_probe_shows(reading: Reading, temperature: Celsius) -> Bool {
   reading.chamber == temperature or reading.drain == temperature or reading.load == temperature
 }
 
-pub fn Cycle.new(number: Size, program: Program, take load: Load) -> Cycle {
-  proved require program.suits(load.kind)
+pub fn Cycle.new(number: Size, program: Program, take load: Load?) -> Cycle {
+  proved require program.suits(load?.kind)
   claim not is_venting(result)
 
   // The room's pressure is already below a liquid's trough, and the pump would make it a vacuum.
@@ -209,7 +234,7 @@ pub fn Cycle.is_running(self) -> Bool { @phase() is not :done }
 
 pub fn Cycle.has_passed(self) -> Bool {
   claim result == (@progress.phase is :done and @failure is none)
-  claim if result { @hold?.seconds == full_hold(@program) }
+  claim if result and @program is not :leak_test { @hold?.seconds == full_hold(@program) }
 
   not @is_running() and @failure is none
 }
@@ -223,15 +248,16 @@ pub fn Cycle.has_sterilized(self) -> Bool {
 
 pub fn Cycle.valves(self) -> Valves {
   claim (result is :vent) == is_venting(self)
+  claim if @program is :leak_test { result is :pump | :shut | :vent }
 
   // **A liquid isn't pumped into a vacuum.** The pump runs only after a reading above 110 kPa.
-  claim if @load.kind is :liquid and result is :pump {
+  claim if @load?.kind == :liquid and result is :pump {
     @elapsed > 0 and @readings[@elapsed - 1].pressure > 110
   }
 
   // **From its last pulse or its failure until it's vented, a liquid is kept under pressure.**
   // Water boils at 122.5 °C at this one.
-  claim if @load.kind is :liquid and @phase() is not :pumping | :steaming {
+  claim if @load?.kind == :liquid and @phase() is not :pumping | :steaming {
     result == :steam(215) or result == :cool(215) or result is :vent
   }
 
@@ -243,6 +269,7 @@ pub fn Cycle.valves(self) -> Valves {
     :steaming => :steam(@program.pulses().crest)
     :heating | :equalizing | :holding => :steam(@program.pressure)
     :cooling => :cool(@program.pressure)
+    :settling | :measuring => :shut
     :venting | :done => :vent
   }
 }
@@ -256,7 +283,7 @@ pub fn Cycle.observe(edit self, reading: Reading) {
   claim if old @failure is none { @failure?.reason != :aborted }
 
   // **A liquid isn't left in a vacuum** while it waits for its hold. Cooling lets air in.
-  spec is_liquid_in_vacuum = (old @load).kind is :liquid and reading.pressure < 95
+  spec is_liquid_in_vacuum = (old @load)?.kind == :liquid and reading.pressure < 95
   claim if is_liquid_in_vacuum and old @hold is none and old @failure is none {
     @phase() is :cooling and @failure?.reason == :weak_steam
   }
@@ -282,6 +309,8 @@ pub fn Cycle.observe(edit self, reading: Reading) {
   if @phase() is :equalizing | :holding and not has_reached(reading, @program.pressure) {
     @pressure_lost_at = @elapsed + 1
   }
+
+  if @phase() is :measuring and decision is not :stay { @rise = @rise_to(reading) }
 
   @elapsed += 1
   @readings = proof_only(@readings + [reading])
@@ -315,7 +344,8 @@ pub fn Cycle.abort(edit self, reading: Reading) {
 
 // Where the cycle goes once its hold is over, or it has failed.
 fn Cycle.wind_down_phase(self) -> Phase {
-  if @phase() is :venting { :venting } else if @program.is_for_liquids { :cooling } else { :drying }
+  if @phase() is :venting or @program is :leak_test { return :venting }
+  if @program.is_for_liquids { :cooling } else { :drying }
 }
 
 // Returns the hold with one more good reading, which starts it if it hasn't started.
@@ -338,10 +368,13 @@ type Decision = stay | enter(Phase) | count_toward_hold | give_up(Reason)
 fn Cycle.decide(self, reading: Reading) -> Decision {
   if @has_liquid_in_vacuum(reading) { return :give_up(:weak_steam) }
 
-  pulses = @program.pulses()
   match @phase() {
-    :pumping => @wait_for(reading.pressure <= pulses.trough, :steaming, pulse_limit, :no_vacuum)
+    :pumping if @program is :leak_test =>
+      @wait_for(reading.pressure <= leak_test_vacuum, :settling, leak_pumping_limit, :no_vacuum)
+    :pumping =>
+      @wait_for(reading.pressure <= @program.pulses().trough, :steaming, pulse_limit, :no_vacuum)
     :steaming => {
+      pulses = @program.pulses()
       next: Phase = if @progress.pulses_done + 1 < pulses.count { :pumping } else { :heating }
       @wait_for(has_reached(reading, pulses.crest), next, pulse_limit, :weak_steam)
     }
@@ -355,6 +388,9 @@ fn Cycle.decide(self, reading: Reading) -> Decision {
     }
     :drying => @decide_while_drying(reading)
     :cooling => if reading.hottest() < venting_temperature { :enter(:venting) } else { :stay }
+    :settling =>
+      @judge_leak(leak_settling_time, reading.pressure <= max_settled_pressure, :measuring)
+    :measuring => @judge_leak(leak_measuring_time, @rise_to(reading) <= max_rise, :venting)
     :venting => if (reading.pressure - gauges.atmosphere).abs() <= pressure_tolerance {
       :enter(:done)
     } else {
@@ -403,6 +439,18 @@ fn Cycle.decide_while_drying(self, reading: Reading) -> Decision {
   if @seconds_in_phase() < drying_time { return :stay }
   has_vacuum = reading.pressure <= @program.pulses().trough
   if has_vacuum or @failure is not none { :enter(:venting) } else { :give_up(:no_vacuum) }
+}
+
+// A shut phase always runs for its full time, and only its last reading counts.
+fn Cycle.judge_leak(self, seconds: Int, is_tight: Bool, next: Phase) -> Decision {
+  if @seconds_in_phase() < seconds { return :stay }
+  if is_tight { :enter(next) } else { :give_up(:leak) }
+}
+
+// How far the pressure has risen since this phase began.
+fn Cycle.rise_to(self, reading: Reading) -> Kpa {
+  start = @progress.steps.last() else panic("measuring is never the first phase")
+  reading.pressure - start.gauges.pressure
 }
 
 // This includes the second that's being decided.

@@ -13,8 +13,8 @@ const good_at_121 = Reading {
 const vented = Reading { pressure: 101.3, saturation: 99.97, chamber: 40, drain: 20, load: 60 }
 
 fn started(program: Program = :solid_134) -> Cycle {
-  kind = loads.LoadKind.all.first_where(kind => program.suits(kind)) else panic("one suits it")
-  Cycle(1, program, Load { label: "x", kind, kg: 7 })
+  kind = loads.LoadKind.all.first_where(kind => program.suits(kind))
+  Cycle(1, program, kind.map(suited => Load { label: "x", kind: suited, kg: 7 }))
 }
 
 fn at(pressure: Kpa) -> Reading { Reading { ..vented, pressure } }
@@ -44,6 +44,8 @@ fn at_pressure() -> Cycle {
 fn Cycle.hurry_to(edit self, phase: Phase) {
   while @phase() != phase {
     @observe(match @phase() {
+      :pumping if @program is :leak_test => at(7)
+      :settling | :measuring => at(7)
       :pumping | :drying => at(@program.pulses().trough)
       :steaming | :heating | :equalizing | :holding => if @program.temperature == 134 {
         good
@@ -175,7 +177,7 @@ test "each half of a pulse may take 5 minutes, and heating may take 15" {
     (:heating, 900, :weak_steam),
   ]
   (phase, limit, reason) = each(limits)
-  var cycle = started(each(Program.all))
+  var cycle = started(each(Program.all.filter(program => program is not :leak_test)))
   cycle.hurry_to(phase)
   start = cycle.elapsed
   stuck = at(115)
@@ -252,7 +254,7 @@ test "aborting a cycle that has already failed changes nothing" {
 }
 
 test "an abort is recorded in any phase, and doesn't undo venting" {
-  phase = each(Phase.all.filter(phase => phase is not :cooling | :done))
+  phase = each(Phase.all.filter(phase => phase is not :cooling | :settling | :measuring | :done))
   var cycle = started()
   cycle.hurry_to(phase)
   cycle.abort(good)
@@ -278,4 +280,66 @@ test "a cycle can be aborted until it's done" {
   cycle.finish()
   expect cycle.abort(vented) fails :not_running
   expect cycle.has_passed()
+}
+
+// ## The leak test
+
+test "a leak test has 5 minutes to pump down to 7 kPa" {
+  pressure = each(Kpa(7), Kpa(7.1))
+  var cycle = started(:leak_test)
+  cycle.feed(299, at(7.1))
+  expect cycle.phase() == :pumping and cycle.valves() == :pump
+  cycle.observe(at(pressure))
+  if pressure == 7 {
+    expect cycle.phase() == :settling and cycle.reason() is none
+  } else {
+    expect cycle.reason() == :no_vacuum and cycle.phase() == :venting
+  }
+}
+
+test "settling takes 5 minutes shut, and has to end at 10 kPa or less" {
+  pressure = each(Kpa(10), Kpa(10.1))
+  var cycle = started(:leak_test)
+  cycle.hurry_to(:settling)
+  cycle.feed(299, at(50))
+  expect cycle.phase() == :settling and cycle.valves() == :shut
+  cycle.observe(at(pressure))
+  if pressure == 10 {
+    expect cycle.phase() == :measuring and cycle.reason() is none
+  } else {
+    expect cycle.failure
+      == Failure { reason: :leak, second: 301, phase: :settling, gauges: at(pressure) }
+    expect cycle.phase() == :venting and cycle.rise is none
+  }
+}
+
+test "measuring takes 10 minutes shut, and allows a rise of 1.3 kPa from its own start" {
+  rise = each(Kpa(-0.2), Kpa(0), Kpa(1.3), Kpa(1.4))
+  var cycle = started(:leak_test)
+  cycle.hurry_to(:settling)
+  cycle.feed(299, at(8))
+  cycle.observe(at(9.5))
+  cycle.feed(599, at(50))
+  expect cycle.phase() == :measuring and cycle.valves() == :shut and cycle.rise is none
+  cycle.observe(at(rise + 9.5))
+  expect cycle.phase() == :venting and cycle.rise == rise
+
+  cycle.finish()
+  if rise <= 1.3 {
+    expect cycle.has_passed() and not cycle.has_sterilized()
+  } else {
+    expect cycle.reason() == :leak and cycle.failure?.phase == :measuring
+  }
+}
+
+test "an aborted leak test vents, and has a rise only if it measured in full" {
+  phase = each(Phase.pumping, Phase.settling, Phase.measuring, Phase.venting)
+  var cycle = started(:leak_test)
+  cycle.hurry_to(phase)
+  if phase is :measuring { cycle.feed(599, at(7)) }
+  cycle.abort(at(7))
+  expect cycle.valves() == :vent
+  cycle.finish()
+  expect cycle.reason() == :aborted and cycle.failure?.phase == phase
+  expect (cycle.rise is not none) == (phase is :venting)
 }

@@ -2,6 +2,9 @@
 import json
 import tasks
 import server/scenarios { checkpoint, send_sigterm, wait, write_bytes }
+import ./cycles { Phase }
+import ./gauges { Kpa }
+import ./programs { Reason }
 import ./records { Record }
 
 with scenarios
@@ -288,12 +291,75 @@ fn record_of(cycle: Int) -> Record {
   json.decode<Record>(send("tracker", "RECORD {cycle}").trim_prefix("OK "))
 }
 
+fn run_leak_test() { perform(["START leak_test", "ADVANCE 5000"]) }
+
+test "a tight chamber passes its leak test, which doesn't unlock the clean door" {
+  with_server(() => {
+    expect send("tracker", "START leak_test") == "OK 1"
+    perform(["ADVANCE 200"])
+    expect send("tracker", "STATUS").contains(`"phase":"settling"`)
+    expect send("porter", "OPEN dirty") == "ERR under_pressure"
+    perform(["ADVANCE 5000"])
+    expect send("tracker", "RECORD 1").starts_with(
+      `OK {"cycle":1,"outcome":"passed","program":"leak_test","started_at":0,"seconds":1018,`
+        + `"rise":0.0,"steps":[`
+    )
+
+    steps = record_of(1).steps
+    expect steps.map(step => step.phase.name).join(" ") == "settling measuring venting done"
+    expect steps[1].second - steps[0].second == 300 and steps[2].second - steps[1].second == 600
+    expect send("nurse", "OPEN clean") == "ERR not_passed"
+    expect send("porter", "OPEN dirty") == "OK"
+  })
+}
+
+test "the larger a leak is, the sooner it fails a leak test" {
+  leaks: List<(Str, Reason?, Phase?, Kpa?)> = [
+    ("0.1", none, none, Kpa(0.9)),
+    ("0.2", :leak, :measuring, Kpa(1.8)),
+    ("1", :leak, :settling, none),
+    ("30", :no_vacuum, :pumping, none),
+  ]
+  with_server(() => {
+    for index, (leak, reason, phase, rise) in leaks {
+      perform(["SET leak {leak}"])
+      run_leak_test()
+      record = record_of(index + 1)
+      expect record.failure?.reason == reason and record.failure?.phase == phase
+      expect record.rise == rise
+    }
+  })
+}
+
+test "a chamber that has filled with air fails, though its pressure can't rise any more" {
+  with_server(() => {
+    perform(["START leak_test", "ADVANCE 200", "SET leak 1000", "ADVANCE 5000"])
+    expect record_of(1).failure is some(failure)
+      and failure.reason == :leak
+      and failure.phase == :settling
+      and failure.gauges.pressure == 101.3
+  })
+}
+
+test "a leak test waits for a passed load to leave, and then locks the clean door" {
+  with_server(() => {
+    load("tray-a instruments 12")
+    perform(["START solid_134", "ADVANCE 5000"])
+    expect send("tracker", "START leak_test") == "ERR passed_load_inside"
+    perform(["OPEN clean", "UNLOAD", "CLOSE clean"])
+    run_leak_test()
+    expect record_of(1).outcome == :passed and record_of(2).outcome == :passed
+    expect send("nurse", "OPEN clean") == "ERR not_passed"
+  })
+}
+
 test "a good pack passes once, and leaves on the dirty side" {
   with_server(() => {
     perform(["OPEN dirty"])
     expect send("porter", "LOAD p test_pack 8") == "ERR bad_argument"
     perform(["LOAD p test_pack 7", "CLOSE dirty"])
     expect send("tracker", "START solid_134") == "ERR wrong_program"
+    expect send("tracker", "START leak_test") == "ERR wrong_program"
     expect send("tracker", "START bowie_dick") == "OK 1"
     perform(["ADVANCE 5000"])
     expect record_of(1).outcome == :passed and record_of(1).hold?.seconds == 210

@@ -6,12 +6,14 @@ import ./loads { LoadKind }
 const band: Celsius = 3  // How far above its program's temperature a probe may be in the hold.
 const saturation_tolerance: Celsius = 1
 
-// The pressure is that of saturated steam in the middle of the band.
+// The pressure is that of saturated steam in the middle of the band. A leak test has no steam or
+// hold, so its numbers are never read.
 pub table Program | temperature: Celsius | pressure: Kpa | hold_seconds: Int | is_for_liquids: Bool
     | is_test: Bool {
   solid_134  | 134 | 317.8 | 180 | false | false
   solid_121  | 121 | 215.0 | 900 | false | false
   liquid_121 | 121 | 215.0 | 900 | true  | false
+  leak_test  | 0   | 0     | 0   | false | true
   bowie_dick | 134 | 317.8 | 210 | false | true
 }
 
@@ -27,6 +29,8 @@ pub data Pulses { count: Int, trough: Kpa, crest: Kpa }
 
 // A vacuum would boil a liquid, so its pulses stay above the room's pressure, and it needs more.
 pub fn Program.pulses(self) -> Pulses {
+  proved require self is not :leak_test
+
   if @is_for_liquids {
     Pulses { count: 17, trough: 110, crest: 200 }
   } else {
@@ -34,11 +38,13 @@ pub fn Program.pulses(self) -> Pulses {
   }
 }
 
-pub fn Program.suits(self, kind: LoadKind) -> Bool {
+// The kind is none if the chamber is empty.
+pub fn Program.suits(self, kind: LoadKind?) -> Bool {
   match self {
-    :solid_134 | :solid_121 => kind is :instruments | :textiles
-    :liquid_121 => kind is :liquid
-    :bowie_dick => kind is :test_pack
+    :solid_134 | :solid_121 => kind is some(:instruments | :textiles)
+    :liquid_121 => kind == :liquid
+    :leak_test => kind is none
+    :bowie_dick => kind == :test_pack
   }
 }
 
@@ -51,6 +57,7 @@ pub type Reason =
   | cold_load    // The steam was good, but the middle of the load didn't heat up in time.
   | too_cold     // A probe fell below the band during the hold.
   | too_hot      // A probe rose above it.
+  | leak         // The pressure rose too far in a leak test.
   | aborted
 
 pub Reason is Json
@@ -74,13 +81,18 @@ pub spec fn is_shown(reason: Reason, program: Program, reading: Reading) -> Bool
   low: Celsius = if program is :solid_134 | :bowie_dick { 134 } else { 121 }
   has_pressure = is_up_to_pressure(program, reading)
   match reason {
-    :no_vacuum => reading.pressure > if program is :liquid_121 { 110 } else { 10 }
+    :no_vacuum => reading.pressure > match program {
+      :liquid_121 => 110
+      :leak_test => 7
+      else => 10
+    }
     :weak_steam => not has_pressure
     :trapped_air => has_pressure and min(reading.chamber, reading.drain) < reading.saturation - 1
     :superheated => has_pressure and max(reading.chamber, reading.drain) > reading.saturation + 1
     :cold_load => has_pressure and not is_sterilizing(program, reading)
     :too_cold => reading.chamber < low or reading.drain < low or reading.load < low
     :too_hot => reading.chamber > low + 3 or reading.drain > low + 3 or reading.load > low + 3
+    :leak => program is :leak_test and reading.pressure > 10
     :aborted => false
   }
 }
@@ -100,6 +112,7 @@ pub fn steam_fault(reading: Reading) -> Reason? {
 
 // Returns why a reading can't count toward the hold, or none if it can.
 pub fn Program.hold_fault(self, reading: Reading) -> Reason? {
+  proved require self is not :leak_test
   claim (result is none) == is_sterilizing(self, reading)
 
   if reading.coldest() < @temperature { return :too_cold }

@@ -24,7 +24,7 @@ test "steam has to be within a degree of saturation, even with every probe in ra
 }
 
 test "each program's pressure puts saturated steam in the middle of its band" {
-  program = each(Program.all)
+  program = each(Program.all.filter(program => program is not :leak_test))
   var vessel = Chamber()
   for _ in 0..600 { vessel.run_one_second(:steam(program.pressure), none) }
   expect (vessel.read().saturation - program.temperature - 1.5).abs() <= 0.02

@@ -1,6 +1,7 @@
 // What the tracking software is told about a cycle that has ended.
 import json { Json }
 import ./cycles { Cycle, Failure, Hold, Step }
+import ./gauges { Kpa }
 import ./loads { Load }
 import ./programs { Program }
 
@@ -11,10 +12,11 @@ pub data Record {
   outcome: Outcome,
   failure: Failure?,
   program: Program,
-  load: Load,
+  load: Load?,
   started_at: Size,  // By the simulated clock. The other times count from here.
   seconds: Size,
   hold: Hold?,
+  rise: Kpa?,
   steps: List<Step>,
 }
 
@@ -29,6 +31,7 @@ pub spec fn describes(record: Record, cycle: Cycle) -> Bool {
     and record.failure == cycle.failure
     and record.seconds == cycle.elapsed
     and record.hold == cycle.hold
+    and record.rise == cycle.rise
     and record.steps == cycle.steps()
 }
 
@@ -37,10 +40,16 @@ pub fn of(cycle: Cycle, ended_at: Size) -> Record {
 
   claim describes(result, cycle) and result.started_at + result.seconds == ended_at
 
-  // A record gives either a pass with a full hold, or the cycle's first failure.
+  // A record gives either a pass with a full hold or a small rise, or the cycle's first failure.
   claim result.failure == cycle.failure and result.hold == cycle.hold
   claim (result.outcome is :passed) == (result.failure is none)
-  claim if result.outcome is :passed { result.hold?.seconds == cycles.full_hold(result.program) }
+  claim if result.outcome is :passed {
+    if result.program is :leak_test {
+      result.rise is some(rise) and rise <= 1.3
+    } else {
+      result.hold?.seconds == cycles.full_hold(result.program)
+    }
+  }
 
   Record {
     cycle: cycle.number,
@@ -51,6 +60,7 @@ pub fn of(cycle: Cycle, ended_at: Size) -> Record {
     started_at: ended_at - cycle.elapsed,
     seconds: cycle.elapsed,
     hold: cycle.hold,
+    rise: cycle.rise,
     steps: cycle.steps(),
   }
 }

@@ -31,9 +31,9 @@ pub type Sterilizer {
   // **The load inside is the one that went through the cycle.**
   claim if @cycle is some(cycle) and @load is some(load) { load == cycle.load }
 
-  // **The doors stay shut, with the load inside, for the whole of a cycle.**
+  // **The doors stay shut, with any load inside, for the whole of a cycle.**
   claim if @cycle is some(cycle) and cycle.phase() is not :done {
-    @open_door is none and @load is not none
+    @open_door is none and @load == cycle.load
   }
 
   claim if @cycle is some(cycle) { cycle.number == @cycles_started and cycle.number >= 1 }
@@ -102,15 +102,19 @@ spec fn proper_door(machine: Sterilizer) -> Door {
 }
 
 // A program starts if the machine is idle and shut, on a load that suits it and hasn't passed.
-// A test pack has to be new.
+// A test pack has to be new, and a leak test takes no load.
 pub spec fn may_start(machine: Sterilizer, program: Program) -> Bool {
   not machine.is_running()
     and machine.open_door is none
-    and proper_door(machine) is :dirty
-    and machine.load is some(load)
-    and (load.kind is :liquid) == (program is :liquid_121)
-    and (load.kind is :test_pack) == (program is :bowie_dick)
-    and not (program is :bowie_dick and machine.is_load_used)
+    and if machine.load is some(load) {
+      program is not :leak_test
+        and proper_door(machine) is :dirty
+        and (load.kind is :liquid) == (program is :liquid_121)
+        and (load.kind is :test_pack) == (program is :bowie_dick)
+        and not (program is :bowie_dick and machine.is_load_used)
+    } else {
+      program is :leak_test
+    }
 }
 
 // Whether the machine is idle, shut and safe, and this is the door that its load leaves by.
@@ -210,13 +214,13 @@ pub fn Sterilizer.start(edit self, program: Program) -> Size {
 
   if @is_running() { fail Refusal.running }
   if @open_door is not none { fail Refusal.door_open }
-  load = @load else fail Refusal.empty
+  if @load is none and program is not :leak_test { fail Refusal.empty }
   if @holds_passed_load() { fail Refusal.passed_load_inside }
-  if not program.suits(load.kind) { fail Refusal.wrong_program }
-  if load.kind is :test_pack and @is_load_used { fail Refusal.pack_used }
+  if not program.suits(@load?.kind) { fail Refusal.wrong_program }
+  if @load?.kind == :test_pack and @is_load_used { fail Refusal.pack_used }
   @is_load_used = true
   @cycles_started += 1
-  @cycle = Cycle(@cycles_started, program, load)
+  @cycle = Cycle(@cycles_started, program, @load)
   @cycles_started
 }
 

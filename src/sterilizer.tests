@@ -389,13 +389,14 @@ data EarlierCycle { program: Program, kg: loads.Kilograms, conditions: Condition
 
 // These are the heaviest loads that "ordinary loads pass" runs on a new machine.
 test "an ordinary load passes whatever the machine ran before it" (earlier: EarlierCycle) {
-  kind: loads.LoadKind = match earlier.program {
-    :solid_134 | :solid_121 => :textiles
-    :liquid_121 => :liquid
-    :bowie_dick => :test_pack
+  earlier_load = Load { label: "earlier", kind: :textiles, kg: earlier.kg }
+  var machine = match earlier.program {
+    :solid_134 | :solid_121 => loaded(earlier_load)
+    :liquid_121 => loaded(Load { ..earlier_load, kind: :liquid })
+    :leak_test => Sterilizer()
+    :bowie_dick => loaded(pack)
   }
 
-  var machine = loaded(Load { label: "earlier", kind, kg: earlier.kg })
   machine.set(:leak(earlier.conditions.leak))
   machine.set(:steam_pressure(earlier.conditions.steam_pressure))
   machine.set(:steam_air(earlier.conditions.steam_air))
@@ -405,7 +406,7 @@ test "an ordinary load passes whatever the machine ran before it" (earlier: Earl
   if machine.is_running() { machine.abort() }
   while Door.all.all(door => machine.door_lock(door) is not none) { machine.run_one_second() }
   machine.open(if machine.is_clean() { :clean } else { :dirty })
-  _ = machine.take_out()
+  if earlier.program is not :leak_test { _ = machine.take_out() }
   machine.close(:clean)
   machine.repair()
 
@@ -512,4 +513,27 @@ test "a pack is good for one start however that ends, and leaves on the dirty si
   machine.put_in(pack)
   machine.close(:dirty)
   expect machine.start(:bowie_dick) == 2
+}
+
+// ## The leak test
+
+test "a leak test needs a shut and empty chamber" {
+  var machine = loaded(each(gowns, saline, pack))
+  expect machine.start(:leak_test) fails :wrong_program
+  machine.open(:dirty)
+  _ = machine.take_out()
+  expect machine.start(:leak_test) fails :door_open
+  machine.close(:dirty)
+  expect machine.start(:leak_test) == 1
+  expect machine.start(each(Program.all)) fails :running
+}
+
+test "a leak test passes the trade's limit of 0.13 kPa a minute, and fails any leak from 0.16" (
+  leak: conditions.Leak,
+) {
+  var machine = Sterilizer()
+  machine.set(:leak(0.13))
+  expect machine.run_cycle(:leak_test).has_passed()
+  machine.set(:leak(max(leak, 0.16)))
+  expect reason_of(machine.run_cycle(:leak_test)) is some(:leak | :no_vacuum)
 }
