@@ -4,6 +4,7 @@ import ./conditions { Conditions }
 import ./cycles { Phase }
 import ./gauges { Reading }
 import ./loads { Load }
+import ./programs { Program }
 import ./protocol { Command }
 import ./state { State, is_kept, keeps_records }
 import ./sterilizer { Door, Sterilizer }
@@ -74,6 +75,7 @@ data Status is Json {
   clock: Size,
   cycle: Size?,
   phase: Phase?,
+  out_of_service: List<Program>?,
   dirty_door: DoorStatus,
   clean_door: DoorStatus,
   load: Load?,
@@ -83,10 +85,12 @@ data Status is Json {
 
 fn status_of(state: State) -> Status {
   machine = state.machine
+  owed = machine.service.owed_tests()
   Status {
     clock: state.clock,
     cycle: machine.cycle?.number,
     phase: machine.cycle?.phase(),
+    out_of_service: if owed.is_empty() { none } else { owed },
     dirty_door: door_status(machine, :dirty),
     clean_door: door_status(machine, :clean),
     load: machine.load,

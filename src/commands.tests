@@ -30,11 +30,16 @@ type Inspector {
   open_doors: Set<Door> = Set(),
   load: Load? = none,
   is_clean: Bool = false,
+  owed: Set<Program> = Set(),
   seconds: Int = 0,
   entries: List<Entry> = [],
 }
 
 fn is_test(program: Program) -> Bool { program is :leak_test | :bowie_dick }
+
+fn is_failed_test(record: Record) -> Bool {
+  is_test(record.program) and record.failure is some(failure) and failure.reason is not :aborted
+}
 
 fn Inspector.is_accepted(edit self, command: Command) -> Bool {
   _ = run(edit @state, command) catch _ { return false }
@@ -59,6 +64,7 @@ fn Inspector.perform(edit self, action: Action) {
       reply = run(edit @state, :start(program)) catch _ { return }
       @entries.push(Entry { program, load: @load, started_at: @seconds })
       expect reply == "OK {@entries.size}" and @open_doors.is_empty()
+      expect is_test(program) or @owed.is_empty()
     }
     :abort => _ = @is_accepted(:abort)
     :set(setting) => expect @is_accepted(:set(setting))
@@ -115,6 +121,8 @@ fn Inspector.wait_a_second(edit self) {
     record = @state.record(@state.machine.cycles_started)
     expect record.load == @load
     @is_clean = record.outcome is :passed and not is_test(record.program)
+    if is_failed_test(record) { @owed.add(record.program) }
+    if record.outcome is :passed { @owed.swap_remove(record.program) }
   }
 }
 
@@ -124,6 +132,8 @@ fn Inspector.check_status(edit self) {
   expect (status.dirty_door is :open) == @open_doors.has(:dirty)
   expect (status.clean_door is :open) == @open_doors.has(:clean)
   expect status.cycle is none or status.cycle == @entries.size
+  owed = [Program.leak_test, Program.bowie_dick].filter(program => @owed.has(program))
+  expect status.out_of_service == if owed.is_empty() { none } else { owed }
 }
 
 fn Inspector.check_records(edit self) {

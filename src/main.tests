@@ -372,3 +372,102 @@ test "a good pack passes once, and leaves on the dirty side" {
     expect send("tracker", "START bowie_dick") == "ERR empty"
   })
 }
+
+// Runs a load, and takes it out by its proper door.
+fn run_load(description: Str, program: Str) {
+  load(description)
+  perform(["START {program}", "ADVANCE 5000"])
+  door = if send("nurse", "OPEN clean") == "OK" { "clean" } else { "dirty" }
+  perform(["OPEN {door}", "UNLOAD", "CLOSE {door}"])
+}
+
+// The JSON of a status's `out_of_service`, if it has that field.
+fn owed_tests() -> Text? {
+  (_, rest) = send("tracker", "STATUS").cut_text(`"out_of_service":`)
+  (try rest).cut_text(`,"dirty_door"`).0
+}
+
+fn passes_of(cycles: Int) -> List<Bool> {
+  List.filled_by(cycles, index => record_of(index + 1).outcome is :passed)
+}
+
+test "a leak is found, and mended" {
+  with_server(() => {
+    run_leak_test()
+    perform(["SET leak 0.5"])
+    run_load("tray-a instruments 12", "solid_134")
+    run_load("heavy textiles 100", "solid_134")
+    run_load("saline liquid 10", "liquid_121")
+    expect owed_tests() is none
+    run_leak_test()
+    expect owed_tests() == `["leak_test"]`
+
+    perform(["SET leak 0"])
+    load("tray-b instruments 12")
+    expect send("tracker", "START liquid_121") == "ERR wrong_program"
+    expect send("tracker", "START solid_134") == "ERR out_of_service"
+    perform(["OPEN dirty", "UNLOAD", "CLOSE dirty"])
+    run_leak_test()
+    expect owed_tests() is none
+    run_load("tray-b instruments 12", "solid_134")
+    expect passes_of(7) == [true, true, false, true, false, true, true]
+  })
+}
+
+test "each test is owed separately" {
+  with_server(() => {
+    run_load("tray-a instruments 12", "solid_134")
+    perform(["SET steam_air 1"])
+    run_load("p test_pack 7", "bowie_dick")
+    expect record_of(2).failure?.reason == :trapped_air
+    perform(["SET leak 1"])
+    run_leak_test()
+    expect owed_tests() == `["leak_test","bowie_dick"]`
+
+    perform(["SET leak 0", "SET steam_air 0"])
+    run_leak_test()
+    expect owed_tests() == `["bowie_dick"]`
+    run_load("p test_pack 7", "bowie_dick")
+    expect owed_tests() is none
+    expect passes_of(5) == [true, false, false, true, true]
+  })
+}
+
+fn abort_leak_test() {
+  perform(["START leak_test", "ADVANCE 500", "ABORT"])
+  expect send("tracker", "STATUS").contains(`"phase":"venting"`)
+  perform(["ADVANCE 100"])
+}
+
+test "an aborted test takes the machine neither out of service nor back in" {
+  with_server(() => {
+    abort_leak_test()
+    expect record_of(1).failure?.reason == :aborted and record_of(1).rise is none
+    expect owed_tests() is none
+
+    perform(["SET leak 1"])
+    run_leak_test()
+    perform(["SET leak 0"])
+    abort_leak_test()
+    expect record_of(3).failure?.reason == :aborted and owed_tests() == `["leak_test"]`
+  })
+}
+
+test "when an abort races the failure of a test, the record and the service agree" {
+  with_server(() => {
+    perform(["SET leak 1", "START leak_test"])
+    replies = simulate(
+      only: [],
+      () => tasks.map(["ABORT", "ADVANCE 5000"], command => send(command, command)),
+    )
+    perform(["ADVANCE 5000"])
+    load("tray instruments 5")
+    if replies == ["OK", "OK"] {
+      expect record_of(1).failure?.reason == :aborted
+      expect send("tracker", "START solid_134") == "OK 2"
+    } else {
+      expect replies == ["ERR not_running", "OK"] and record_of(1).failure?.reason == :leak
+      expect send("tracker", "START solid_134") == "ERR out_of_service"
+    }
+  })
+}

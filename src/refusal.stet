@@ -15,6 +15,7 @@ pub type Refusal =
   | door_open
   | wrong_program
   | pack_used
+  | out_of_service
   | not_running
   | no_such_cycle
   | expired

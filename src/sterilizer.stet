@@ -6,6 +6,7 @@ import ./gauges { Celsius, Kpa, Reading }
 import ./loads { Load }
 import ./programs { Program }
 import ./refusal { Refusal }
+import ./service { Service }
 
 const door_pressure_tolerance: Kpa = 2
 const max_liquid_temperature: Celsius = 80
@@ -17,6 +18,7 @@ pub type Sterilizer {
   pub readonly load: Load? = none,
   pub readonly cycle: Cycle? = none,  // The latest one since the dirty door was last open.
   pub readonly cycles_started: Size = 0,
+  pub readonly service: Service = Service(),
   is_load_used: Bool = false,  // Whether a cycle has started since the latest load went in.
   chamber: Chamber = Chamber(),
 }
@@ -102,10 +104,11 @@ spec fn proper_door(machine: Sterilizer) -> Door {
 }
 
 // A program starts if the machine is idle and shut, on a load that suits it and hasn't passed.
-// A test pack has to be new, and a leak test takes no load.
+// A test pack has to be new, a leak test takes no load, and only tests start while one is owed.
 pub spec fn may_start(machine: Sterilizer, program: Program) -> Bool {
   not machine.is_running()
     and machine.open_door is none
+    and (not programs.is_for_loads(program) or machine.service.owed_tests().is_empty())
     and if machine.load is some(load) {
       program is not :leak_test
         and proper_door(machine) is :dirty
@@ -218,6 +221,7 @@ pub fn Sterilizer.start(edit self, program: Program) -> Size {
   if @holds_passed_load() { fail Refusal.passed_load_inside }
   if not program.suits(@load?.kind) { fail Refusal.wrong_program }
   if @load?.kind == :test_pack and @is_load_used { fail Refusal.pack_used }
+  if not program.is_test and not @service.owed_tests().is_empty() { fail Refusal.out_of_service }
   @is_load_used = true
   @cycles_started += 1
   @cycle = Cycle(@cycles_started, program, @load)
@@ -249,5 +253,8 @@ pub fn Sterilizer.run_one_second(edit self) {
 
   valves: Valves = if @open_door is none { @cycle?.valves() else :vent } else { :open_door }
   @chamber.run_one_second(valves, @load)
-  if edit @cycle is some(cycle) and cycle.is_running() { cycle.observe(@chamber.read()) }
+  if edit @cycle is some(cycle) and cycle.is_running() {
+    cycle.observe(@chamber.read())
+    if not cycle.is_running() { @service.note(cycle) }
+  }
 }

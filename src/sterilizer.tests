@@ -34,6 +34,20 @@ fn Sterilizer.repair(edit self) {
   for setting in settings { @set(setting) }
 }
 
+// Runs a test in an empty chamber, and leaves it shut and empty.
+fn Sterilizer.run_test(edit self, program: Program) {
+  if program is :bowie_dick {
+    @open(:dirty)
+    @put_in(pack)
+  }
+
+  @close(:dirty)
+  _ = @run_cycle(program)
+  @open(:dirty)
+  if @load is not none { _ = @take_out() }
+  @close(:dirty)
+}
+
 fn reason_of(cycle: Cycle) -> programs.Reason? { cycle.failure?.reason }
 
 test "the clean door is locked until a cycle has passed" {
@@ -409,6 +423,7 @@ test "an ordinary load passes whatever the machine ran before it" (earlier: Earl
   if earlier.program is not :leak_test { _ = machine.take_out() }
   machine.close(:clean)
   machine.repair()
+  for owed in machine.service.owed_tests() { machine.run_test(owed) }
 
   (load, program) = each((gowns, Program.solid_121), (saline, Program.liquid_121))
   machine.open(:dirty)
@@ -536,4 +551,59 @@ test "a leak test passes the trade's limit of 0.13 kPa a minute, and fails any l
   expect machine.run_cycle(:leak_test).has_passed()
   machine.set(:leak(max(leak, 0.16)))
   expect reason_of(machine.run_cycle(:leak_test)) is some(:leak | :no_vacuum)
+}
+
+// ## Out of service
+
+test "a failed test is owed from when it's done, even if it's aborted as it winds down" {
+  program = each(Program.leak_test, Program.bowie_dick)
+  var machine = if program is :leak_test { Sterilizer() } else { loaded(pack) }
+  machine.set(:leak(30))
+  _ = machine.start(program)
+  while machine.cycle?.failure is none { machine.run_one_second() }
+  if each(true, false) { machine.abort() }
+  while machine.is_running() {
+    expect machine.service.owed_tests().is_empty()
+    machine.run_one_second()
+  }
+
+  expect machine.service.owed_tests() == [program]
+}
+
+test "no load starts until the test that failed has passed, whatever the other one does" {
+  (failed, other) =
+    each((Program.leak_test, Program.bowie_dick), (Program.bowie_dick, Program.leak_test))
+  (load, program) =
+    each((gowns, Program.solid_134), (gowns, Program.solid_121), (saline, Program.liquid_121))
+  var machine = Sterilizer()
+  machine.set(:leak(30))
+  machine.run_test(failed)
+  machine.repair()
+  for passed in [other, failed] {
+    machine.run_test(passed)
+    machine.open(:dirty)
+    machine.put_in(load)
+    machine.close(:dirty)
+    if passed == failed { break }
+    expect machine.start(program) fails :out_of_service
+    machine.open(:dirty)
+    _ = machine.take_out()
+  }
+
+  expect machine.run_cycle(program).has_passed()
+}
+
+test "out_of_service is the last of the refusals" {
+  var machine = loaded(pack)
+  machine.set(:leak(30))
+  _ = machine.run_cycle(:bowie_dick)
+  expect machine.start(:solid_134) fails :wrong_program
+  expect machine.start(:bowie_dick) fails :pack_used
+  machine.open(:dirty)
+  _ = machine.take_out()
+  expect machine.start(:solid_134) fails :door_open
+  machine.close(:dirty)
+  expect machine.start(:solid_134) fails :empty
+  _ = machine.start(:leak_test)
+  expect machine.start(:solid_134) fails :running
 }
