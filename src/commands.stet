@@ -50,7 +50,7 @@ pub fn run(edit state: State, command: Command) -> Text {
       and if succeeds { state.machine.cycle?.failure is not none }
     :advance(seconds) => succeeds and state.clock == old state.clock + seconds
     :status | :set(_) => succeeds
-    :record(_) => true
+    :record(_) | :recall(_) => true
   }
 
   match command {
@@ -62,6 +62,7 @@ pub fn run(edit state: State, command: Command) -> Text {
     :start(program) => return "OK {state.start(program)}"
     :abort => state.abort()
     :record(cycle) => return "OK {json.encode(state.record(cycle))}"
+    :recall(cycle) => return "OK {json.encode(state.recall(cycle))}"
     :set(setting) => state.set(setting)
     :advance(seconds) => state.advance(seconds)
   }

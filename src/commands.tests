@@ -3,7 +3,7 @@
 import ./conditions { Setting }
 import ./loads { Kilograms, LoadKind }
 import ./programs { Program }
-import ./records { Record }
+import ./records { Recall, RecalledLoad, Record }
 
 const longest_cycle = 4 * 3600
 
@@ -138,6 +138,7 @@ fn Inspector.check_status(edit self) {
 
 fn Inspector.check_records(edit self) {
   expect run(edit @state, :record(@entries.size + 1)) fails :no_such_cycle
+  var earlier = List<Record>()
   for number in 1..=@entries.size {
     if number == @entries.size and @state.machine.is_running() {
       expect run(edit @state, :record(number)) fails :running
@@ -151,7 +152,33 @@ fn Inspector.check_records(edit self) {
     expect record.load == entry.load and record.started_at == entry.started_at
     expect entry.reply is none or entry.reply == reply
     entry.reply = reply
+
+    if is_failed_test(record) {
+      recall = json.decode<Recall>(run(edit @state, :recall(number)).trim_prefix("OK "))
+      expect recall == expected_recall(record.program, earlier)
+    } else {
+      expect run(edit @state, :recall(number)) fails :not_a_failed_test
+    }
+
+    earlier.push(record)
   }
+}
+
+// Works out a recall from the records of all the cycles before its test.
+fn expected_recall(test: Program, earlier: [Record]) -> Recall {
+  var recall = Recall { since: none, loads: [], complete: true }
+  for record in earlier {
+    if record.outcome is :failed { continue }
+    if record.program == test {
+      recall = Recall { since: record.cycle, loads: [], complete: true }
+    }
+
+    if not is_test(record.program) and record.load is some(load) {
+      recall.loads.push(RecalledLoad { cycle: record.cycle, label: load.label })
+    }
+  }
+
+  recall
 }
 
 // Whatever has happened, the load can be taken out within an hour of the cycle's end.
@@ -176,6 +203,25 @@ test "no session breaks a rule or traps a load" (actions: List<Action>) {
   }
 
   inspector.empty_the_chamber()
+  inspector.check_records()
+}
+
+type Fault = sound | leaking | aborted
+
+// Unlike the sessions above, these get through many cycles.
+test "any run of tests and loads owes and recalls what it should" (cycles: List<(Program, Fault)>) {
+  var inspector = Inspector {}
+  for (program, fault) in cycles {
+    inspector.perform(:set(:leak(if fault is :leaking { 30 } else { 0 })))
+    may_start = is_test(program) or inspector.owed.is_empty()
+    inspector.perform(:load_and_start(program, 1))
+    expect inspector.state.machine.is_running() == may_start
+    if fault is :aborted { inspector.perform(:abort) }
+    inspector.empty_the_chamber()
+    inspector.perform(:close(:clean))
+    inspector.check_status()
+  }
+
   inspector.check_records()
 }
 

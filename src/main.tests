@@ -299,6 +299,7 @@ test "a tight chamber passes its leak test, which doesn't unlock the clean door"
     perform(["ADVANCE 200"])
     expect send("tracker", "STATUS").contains(`"phase":"settling"`)
     expect send("porter", "OPEN dirty") == "ERR under_pressure"
+    expect send("tracker", "RECALL 1") == "ERR running"
     perform(["ADVANCE 5000"])
     expect send("tracker", "RECORD 1").starts_with(
       `OK {"cycle":1,"outcome":"passed","program":"leak_test","started_at":0,"seconds":1018,`
@@ -309,6 +310,9 @@ test "a tight chamber passes its leak test, which doesn't unlock the clean door"
     expect steps.map(step => step.phase.name).join(" ") == "settling measuring venting done"
     expect steps[1].second - steps[0].second == 300 and steps[2].second - steps[1].second == 600
     expect send("nurse", "OPEN clean") == "ERR not_passed"
+    expect send("tracker", "RECALL 1") == "ERR not_a_failed_test"
+    expect send("tracker", "RECALL 2") == "ERR no_such_cycle"
+    expect not send("tracker", "RECORD 1").contains("last_pass")
     expect send("porter", "OPEN dirty") == "OK"
   })
 }
@@ -391,7 +395,7 @@ fn passes_of(cycles: Int) -> List<Bool> {
   List.filled_by(cycles, index => record_of(index + 1).outcome is :passed)
 }
 
-test "a leak is found, and mended" {
+test "a leak is found, its loads are recalled, and it's mended" {
   with_server(() => {
     run_leak_test()
     perform(["SET leak 0.5"])
@@ -401,6 +405,10 @@ test "a leak is found, and mended" {
     expect owed_tests() is none
     run_leak_test()
     expect owed_tests() == `["leak_test"]`
+    recall = `OK {"since":1,"loads":[{"cycle":2,"label":"tray-a"},{"cycle":4,"label":"saline"}],`
+      + `"complete":true}`
+    expect send("tracker", "RECALL 5") == recall
+    expect send("tracker", "RECALL 3") == "ERR not_a_failed_test"
 
     perform(["SET leak 0"])
     load("tray-b instruments 12")
@@ -411,6 +419,7 @@ test "a leak is found, and mended" {
     expect owed_tests() is none
     run_load("tray-b instruments 12", "solid_134")
     expect passes_of(7) == [true, true, false, true, false, true, true]
+    expect send("tracker", "RECALL 5") == recall
   })
 }
 
@@ -420,6 +429,8 @@ test "each test is owed separately" {
     perform(["SET steam_air 1"])
     run_load("p test_pack 7", "bowie_dick")
     expect record_of(2).failure?.reason == :trapped_air
+    expect send("tracker", "RECALL 2")
+      == `OK {"loads":[{"cycle":1,"label":"tray-a"}],"complete":true}`
     perform(["SET leak 1"])
     run_leak_test()
     expect owed_tests() == `["leak_test","bowie_dick"]`
@@ -444,9 +455,11 @@ test "an aborted test takes the machine neither out of service nor back in" {
     abort_leak_test()
     expect record_of(1).failure?.reason == :aborted and record_of(1).rise is none
     expect owed_tests() is none
+    expect send("tracker", "RECALL 1") == "ERR not_a_failed_test"
 
     perform(["SET leak 1"])
     run_leak_test()
+    expect send("tracker", "RECALL 2") == `OK {"loads":[],"complete":true}`
     perform(["SET leak 0"])
     abort_leak_test()
     expect record_of(3).failure?.reason == :aborted and owed_tests() == `["leak_test"]`

@@ -18,6 +18,7 @@ pub type Command =
   | start(Program)
   | abort
   | record(cycle: Int)
+  | recall(cycle: Int)
   | set(Setting)
   | advance(Seconds)
 
@@ -41,6 +42,7 @@ fn parse_command(verb: Str, arguments: [Str]) -> Command? {
     "START" => :start(try Program.from_name(try only(arguments)))
     "ABORT" => without_arguments(:abort, arguments)
     "RECORD" => :record(try parse_whole_number(arguments))
+    "RECALL" => :recall(try parse_whole_number(arguments))
     "SET" => :set(try parse_setting(arguments))
     "ADVANCE" => :advance(try Seconds.of(try parse_whole_number(arguments)))
     else => fail Refusal.unknown_command

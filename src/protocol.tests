@@ -31,6 +31,9 @@ test "a label that isn't UTF-8 is a bad argument" {
 
 expect parse("START liquid_121") == :start(:liquid_121)
 expect parse("START warm") fails :bad_argument
+expect parse("RECALL 5") == :recall(5)
+expect parse("RECALL -1") fails :bad_argument
+expect parse("RECALL") fails :bad_argument
 expect parse("ADVANCE 86400") == :advance(86_400)
 expect parse("ADVANCE 86401") fails :bad_argument
 
@@ -55,7 +58,7 @@ test "a setting has to be a number in its range" {
 }
 
 test "any line is parsed or refused, and a known verb is never unknown" (verb: u8, rest: List<u8>) {
-  verbs = ["", "OPEN ", "LOAD x liquid ", "START ", "RECORD ", "SET leak ", "ADVANCE "]
+  verbs = ["", "OPEN ", "LOAD x liquid ", "START ", "RECORD ", "RECALL ", "SET leak ", "ADVANCE "]
   start = verbs[Int(verb) % verbs.size]
   _ = parse(concat([start, rest])) catch reason {
     expect reason is :bad_argument or (reason is :unknown_command and start.is_empty())

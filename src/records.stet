@@ -2,7 +2,7 @@
 import json { Json }
 import ./cycles { Cycle, Failure, Hold, Step }
 import ./gauges { Kpa }
-import ./loads { Load }
+import ./loads { Label, Load }
 import ./programs { Program }
 
 pub type Outcome = passed | failed
@@ -18,9 +18,19 @@ pub data Record {
   hold: Hold?,
   rise: Kpa?,
   steps: List<Step>,
+
+  // For a test, the number of its latest pass when this cycle ended. A recall needs that even
+  // after the pass's own record has expired.
+  last_pass: Size? = none,
 }
 
-pub Record is Json
+pub Record is Json { skip last_pass }
+
+// The loads that passed between a failed test and the last pass of that test.
+pub data Recall { since: Size?, loads: List<RecalledLoad>, complete: Bool }
+pub Recall is Json
+
+pub data RecalledLoad { cycle: Size, label: Label }
 
 // Whether a record gives everything that its cycle did.
 pub spec fn describes(record: Record, cycle: Cycle) -> Bool {
@@ -35,7 +45,7 @@ pub spec fn describes(record: Record, cycle: Cycle) -> Bool {
     and record.steps == cycle.steps()
 }
 
-pub fn of(cycle: Cycle, ended_at: Size) -> Record {
+pub fn of(cycle: Cycle, ended_at: Size, last_pass: Size?) -> Record {
   require not cycle.is_running()
 
   claim describes(result, cycle) and result.started_at + result.seconds == ended_at
@@ -62,5 +72,16 @@ pub fn of(cycle: Cycle, ended_at: Size) -> Record {
     hold: cycle.hold,
     rise: cycle.rise,
     steps: cycle.steps(),
+    last_pass,
   }
+}
+
+pub fn Record.is_failed_test(self) -> Bool {
+  @program.is_test and @failure is some(failure) and failure.reason is not :aborted
+}
+
+// Returns none unless the cycle sterilized a load.
+pub fn Record.to_recall(self) -> RecalledLoad? {
+  if @outcome is not :passed or @program.is_test { return none }
+  RecalledLoad { cycle: @cycle, label: (try @load).label }
 }

@@ -19,3 +19,4 @@ pub type Refusal =
   | not_running
   | no_such_cycle
   | expired
+  | not_a_failed_test

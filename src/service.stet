@@ -20,6 +20,8 @@ pub fn Service.note(edit self, cycle: Cycle) {
   }
 }
 
+pub fn Service.last_pass(self, test: Program) -> Size? { @last_passes.get(test) }
+
 // The tests that have failed and haven't passed since. The machine is out of service while there
 // are any.
 pub fn Service.owed_tests(self) -> List<Program> { Program.all.filter(test => @owes(test)) }

@@ -4,7 +4,7 @@ import shared_state { SharedState, Table, Visitor }
 import ./conditions { Setting }
 import ./loads { Load }
 import ./programs { Program }
-import ./records { Record }
+import ./records { Recall, RecalledLoad, Record }
 import ./refusal { Refusal }
 import ./sterilizer { Door, Sterilizer }
 
@@ -94,7 +94,8 @@ pub fn State.advance(edit self, seconds: Size) {
     @clock += 1
     @machine.run_one_second()
     if was_running and @machine.cycle is some(cycle) and not cycle.is_running() {
-      @records.put(cycle.number, records.of(cycle, @clock))
+      last_pass = @machine.service.last_pass(cycle.program)
+      @records.put(cycle.number, records.of(cycle, @clock, last_pass))
       @records.remove(cycle.number - max_records)
     }
   }
@@ -108,4 +109,18 @@ pub fn State.record(self, number: Int) -> Record {
   latest = @machine.cycles_started
   if not (1 <= number <= latest) { fail Refusal.no_such_cycle }
   fail if number == latest { Refusal.running } else { Refusal.expired }
+}
+
+pub fn State.recall(self, number: Int) -> Recall {
+  failed = @record(number)
+  if not failed.is_failed_test() { fail Refusal.not_a_failed_test }
+
+  first = (failed.last_pass else 0) + 1
+  var loads = List<RecalledLoad>()
+  for cycle in max(first, number - max_records)..number {
+    if @records.get(cycle)?.to_recall() is some(load) { loads.push(load) }
+  }
+
+  // Records expire oldest first, so the rest of the span is there if its first one is.
+  Recall { since: failed.last_pass, loads, complete: @records.has(first) }
 }

@@ -53,3 +53,98 @@ test "the latest 10,000 records are kept" {
   expect state.record(1) fails :expired
   expect state.record(2).cycle == 2 and state.records.size() == 10_000
 }
+
+// ## Recalls
+
+// Runs a cycle in a shut and empty chamber, and leaves it that way.
+fn State.run(edit self, program: Program, leak: conditions.Leak = 0) {
+  @set(:leak(leak))
+  @open(:dirty)
+  if program is :bowie_dick { @put_in(Load { label: "pack", kind: :test_pack, kg: 7 }) }
+  if not program.is_test { @put_in(Load { label: "tray", kind: :instruments, kg: 1 }) }
+  @close(:dirty)
+  _ = @start(program)
+  while @machine.is_running() { @advance(1) }
+
+  door: Door = if @machine.door_lock(:clean) is none { :clean } else { :dirty }
+  @open(door)
+  if program is not :leak_test { _ = @take_out() }
+  @close(door)
+}
+
+// Uses up numbers as quickly as can be.
+fn State.abort_tests(edit self, count: Int) {
+  for _ in 0..count {
+    _ = @start(:leak_test)
+    @abort()
+    @advance(1)
+  }
+}
+
+fn recall_of(since: Size?, cycles: [Size], complete: Bool) -> Recall {
+  Recall { since, loads: cycles.map(cycle => RecalledLoad { cycle, label: "tray" }), complete }
+}
+
+test "a recall goes back to the last pass of its own test, past any other test" {
+  var state = State {}
+  programs: List<Program> = [
+    :leak_test,
+    :solid_134,
+    :leak_test,
+    :solid_121,
+    :bowie_dick,
+    :solid_134,
+  ]
+  for program in programs { state.run(program) }
+  state.abort_tests(1)
+  for program in [Program.leak_test, Program.bowie_dick, Program.leak_test] {
+    state.run(program, leak: 30)
+  }
+
+  expect state.recall(8) == recall_of(3, [4, 6], complete: true)
+  expect state.recall(9) == recall_of(5, [6], complete: true)
+  expect state.recall(10) == state.recall(8)
+}
+
+test "as its records expire, a recall keeps its since and loses only their loads" {
+  var state = State {}
+  has_since = each(true, false)
+  since: Size? = if has_since { 1 } else { none }
+  state.run(if has_since { :leak_test } else { :bowie_dick })
+  for _ in 0..2 { state.run(:solid_134) }
+  state.run(:leak_test, leak: 1)
+  state.run(:leak_test)
+  state.abort_tests(9_995)
+  expect state.recall(4) == recall_of(since, [2, 3], complete: true)
+
+  state.abort_tests(1)
+  expect state.record(1) fails :expired
+  expect state.recall(4) == recall_of(since, [2, 3], complete: has_since)
+  state.abort_tests(1)
+  expect state.recall(4) == recall_of(since, [3], complete: false)
+  state.abort_tests(1)
+  expect state.recall(4) == recall_of(since, [], complete: false)
+  state.abort_tests(1)
+  expect state.recall(4) fails :expired
+}
+
+test "a recall with nothing in its span is complete for as long as it lasts" {
+  var state = State {}
+  state.run(:leak_test)
+  state.run(:leak_test, leak: 1)
+  state.abort_tests(9_999)
+  expect state.recall(2) == recall_of(1, [], complete: true)
+}
+
+test "a span of 9,999 loads is complete, and one of 10,000 has lost its first" {
+  set_time_limit(120s)
+  count = each(9_999, 10_000)
+  var state = State {}
+  state.run(:leak_test)
+  for _ in 0..count { state.run(:solid_134) }
+  state.run(:leak_test, leak: 1)
+
+  first = if count == 9_999 { 2 } else { 3 }
+  cycles = List.filled_by(9_999, index => Size(first + index))
+  expect state.recall(count + 2) == recall_of(1, cycles, complete: count == 9_999)
+}
