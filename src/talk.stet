@@ -4,9 +4,13 @@ import shared_state
 import server/listener
 import ./commands
 import ./protocol
+import ./refusal { Refusal }
 import ./state { Shared }
 
 const max_line_size = 1_024
+
+// A recall can be 12 MB, if its labels have to be escaped, and it's copied as it's built and sent.
+const recall_memory = 40 << 20
 
 pub const options: listener.Options = listener.Options {
   idle_timeout: 2h,  // A client may be silent for the whole of a cycle.
@@ -18,7 +22,7 @@ pub fn handle_connection(edit connection: listener.Connection) {
   loop {
     connection.mark_idle()  // A shutdown doesn't wait for a connection that is between requests.
     line = connection.read_line(max_line_size)
-    reply = respond(line) catch reason {
+    reply = respond(edit connection, line) catch Refusal(reason) {
       // The client may be speaking another protocol, so its later lines mustn't run as commands.
       if reason is :unknown_command { return connection.send("ERR unknown_command\n") }
       "ERR {reason.name}"
@@ -28,8 +32,9 @@ pub fn handle_connection(edit connection: listener.Connection) {
   }
 }
 
-fn respond(line: [u8]) -> Text {
+fn respond(edit connection: listener.Connection, line: [u8]) -> Text {
   command = protocol.parse(line)
+  if command is :recall(_) { connection.reserve_memory(recall_memory) }
   shared_state.change(Shared, (state, _) => commands.run(edit state, command))
 }
 

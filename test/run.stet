@@ -16,6 +16,7 @@ fn main() {
   run_a_cycle_by_the_clock(client)
   race_to_load(client, port)
   overflow_the_records(client)
+  recall_the_most_loads(client)
 
   if exec.stop(server, :term, 10s) is not :exited(0) { panic("the server didn't stop cleanly") }
 }
@@ -66,6 +67,29 @@ fn overflow_the_records(client: net.Conn) {
   expect_reply(client, "RECORD 1", "ERR expired")
   expect_reply(client, "RECORD 2", `"reason":"superheated"`)
   expect_reply(client, "RECORD 10001", `"reason":"superheated"`)
+}
+
+// Each byte of these labels takes six in JSON, so this is as long as a recall gets.
+fn recall_the_most_loads(client: net.Conn) {
+  label = "{Char(1)}".repeat(200)
+  perform(client, ["ADVANCE 86400", "SET superheat 0", "OPEN dirty", "UNLOAD", "CLOSE dirty"])
+  perform(client, ["START leak_test", "ADVANCE 5000"])
+  for _ in 0..10_000 {
+    perform(client, ["OPEN dirty", "LOAD {label} instruments 1", "CLOSE dirty", "START solid_134"])
+    perform(client, ["ADVANCE 1000", "OPEN clean", "UNLOAD", "CLOSE clean"])
+  }
+
+  perform(client, ["SET leak 1", "START leak_test", "ADVANCE 5000"])
+  loads = List.filled_by(9_999, index => {
+    `{"cycle":` + "{10_004 + index}" + `,"label":"` + `\u0001`.repeat(200) + `"}`
+  })
+
+  expected = `OK {"since":10002,"loads":[` + loads.join(",") + `],"complete":false}` + "\n"
+  if ask(client, "RECALL 20003") != expected { panic("the longest recall is wrong") }
+}
+
+fn perform(client: net.Conn, commands: [Str]) {
+  for command in commands { expect_reply(client, command, "OK") }
 }
 
 fn ask(client: net.Conn, command: Str) -> Text {
