@@ -9,9 +9,6 @@ import ./state { Shared }
 
 const max_line_size = 1_024
 
-// A recall can be 12 MB, if its labels have to be escaped, and it's copied as it's built and sent.
-const recall_memory = 40 << 20
-
 pub const options: listener.Options = listener.Options {
   idle_timeout: 2h,  // A client may be silent for the whole of a cycle.
   request_read_timeout: 30s,
@@ -34,8 +31,15 @@ pub fn handle_connection(edit connection: listener.Connection) {
 
 fn respond(edit connection: listener.Connection, line: [u8]) -> Text {
   command = protocol.parse(line)
-  if command is :recall(_) { connection.reserve_memory(recall_memory) }
+  if command is :recall(number) { connection.reserve_memory(memory_to_recall(number)) }
   shared_state.change(Shared, (state, _) => commands.run(edit state, command))
+}
+
+// A recall can be 12 MB, and it never grows while this waits. Each byte of a label may take six in
+// JSON, and the reply is copied twice on its way out.
+fn memory_to_recall(number: Int) -> Int {
+  loads = shared_state.read(Shared, state => state.recall(number).loads)
+  3 * loads.sum(load => 6 * load.label.size + 40)
 }
 
 pub fn send_goodbye(socket: net.Conn, reason: listener.EndReason) {
