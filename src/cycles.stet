@@ -305,13 +305,13 @@ pub fn Cycle.observe(edit self, reading: Reading) {
   }
 
   decision = @decide(reading)
+  rise = if @phase() is :measuring and decision is not :stay { @rise_to(reading) } else { @rise }
   wind_down = @wind_down_phase()
   if @phase() is :equalizing | :holding and not has_reached(reading, @program.pressure) {
     @pressure_lost_at = @elapsed + 1
   }
 
-  if @phase() is :measuring and decision is not :stay { @rise = @rise_to(reading) }
-
+  @rise = rise
   @elapsed += 1
   @readings = proof_only(@readings + [reading])
   next: Phase = match decision {
@@ -418,6 +418,8 @@ fn Cycle.wait_for(self, is_ready: Bool, next: Phase, limit: Int, reason: Reason)
 }
 
 fn Cycle.decide_while_equalizing(self, reading: Reading) -> Decision {
+  proved require @program is not :leak_test
+
   if @program.hold_fault(reading) is none { return :count_toward_hold }
   if @seconds_in_phase() < settling_time { return :stay }
   if programs.steam_fault(reading) is some(reason) { return :give_up(@blame(reason, reading)) }
@@ -436,6 +438,8 @@ fn Cycle.blame(self, suspect: Reason, reading: Reading) -> Reason {
 
 // A leak that spoils the drying vacuum has drawn unfiltered air over the load.
 fn Cycle.decide_while_drying(self, reading: Reading) -> Decision {
+  proved require @program is not :leak_test
+
   if @seconds_in_phase() < drying_time { return :stay }
   has_vacuum = reading.pressure <= @program.pulses().trough
   if has_vacuum or @failure is not none { :enter(:venting) } else { :give_up(:no_vacuum) }
