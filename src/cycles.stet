@@ -77,9 +77,10 @@ pub type Cycle {
   pub readonly hold: Hold? = none,
   pub readonly rise: Kpa? = none,  // Over the whole of a leak test's measuring.
   pub readonly failure: Failure? = none,
-  pub readonly readings: ProofOnly<List<Reading>> = proof_only([]),  // The first is at second 1.
+  pub readonly readings: ProofOnly<List<Reading>> = proof_only([]),    // The first is at second 1.
+  pub readonly valves_used: ProofOnly<List<Valves>> = proof_only([]),  // Up to each reading.
 }
-  claim @readings.size == @elapsed
+  claim @readings.size == @elapsed and @valves_used.size == @elapsed
 
   // A liquid gets its own program, and is cooled where any other load is dried.
   claim (@program is :liquid_121) == (@load?.kind == :liquid)
@@ -151,20 +152,41 @@ pub type Cycle {
     }
   }
 
+  // **A leak test's rise is over 10 full minutes shut,** which began once it had settled.
+  claim if @rise is some(rise) {
+    any start in 1..=@elapsed - 10 * 60 {
+      has_settled(@readings, @valves_used, start)
+        and was_shut(@valves_used, start, start + 10 * 60)
+        and rise == @readings[start + 10 * 60 - 1].pressure - @readings[start - 1].pressure
+    }
+  }
+
+  // Until then, it has been shut since its phase began, on a reading that allowed that.
+  claim if @progress.phase is :settling | :measuring {
+    start = @progress.phase_start
+    1 <= start <= @elapsed
+      and was_shut(@valves_used, start, @elapsed)
+      and @progress.steps.last()?.gauges == @readings[start - 1]
+      and if @progress.phase is :settling {
+        @elapsed < start + 5 * 60 and @readings[start - 1].pressure <= 7
+      } else {
+        @elapsed < start + 10 * 60 and has_settled(@readings, @valves_used, start)
+      }
+  }
+
   // A loss of pressure is one that the gauge showed.
   claim if @pressure_lost_at is some(second) {
     1 <= second <= @elapsed and not programs.is_up_to_pressure(@program, @readings[second - 1])
   }
 
   // Unless the cycle was aborted, its failure has that second's reading, which bears out the
-  // reason. Weak steam may have got its pressure back by then, and a leak may show only in the
-  // rise.
+  // reason. Weak steam may have got its pressure back by then.
   claim if @failure is some(failure) and failure.reason is not :aborted {
     1 <= failure.second <= @elapsed
       and failure.gauges == @readings[failure.second - 1]
       and (programs.is_shown(failure.reason, @program, failure.gauges)
         or is_after_a_dip(failure, @program, @readings)
-        or (failure.reason is :leak and @rise is some(rise) and rise > 1.3))
+        or shows_a_leak(failure, @rise))
   }
 
   // **The first failure is final.**
@@ -209,6 +231,29 @@ spec fn is_after_a_dip(failure: Failure, program: Program, readings: [Reading]) 
     }
 }
 
+// Whether a failure is for a leak, with a pressure that settled too high or then rose too far.
+spec fn shows_a_leak(failure: Failure, rise: Kpa?) -> Bool {
+  failure.reason is :leak
+    and if rise is some(measured) {
+      failure.phase is :measuring and measured > 1.3
+    } else {
+      failure.phase is :settling and failure.gauges.pressure > 10
+    }
+}
+
+// Whether a second ends 5 minutes shut, which began at 7 kPa or less and ended at 10 or less.
+spec fn has_settled(readings: [Reading], valves: [Valves], second: Int) -> Bool {
+  5 * 60 < second <= readings.size
+    and readings[second - 5 * 60 - 1].pressure <= 7
+    and was_shut(valves, second - 5 * 60, second)
+    and readings[second - 1].pressure <= 10
+}
+
+// Whether every valve was shut from one second's reading to another's.
+spec fn was_shut(valves: [Valves], from: Int, to: Int) -> Bool {
+  0 <= from <= to <= valves.size and every at in from..to { valves[at] is :shut }
+}
+
 spec fn probes_are_within(reading: Reading, low: Celsius, high: Celsius) -> Bool {
   low <= reading.chamber <= high and low <= reading.drain <= high and low <= reading.load <= high
 }
@@ -235,6 +280,7 @@ pub fn Cycle.is_running(self) -> Bool { @phase() is not :done }
 pub fn Cycle.has_passed(self) -> Bool {
   claim result == (@progress.phase is :done and @failure is none)
   claim if result and @program is not :leak_test { @hold?.seconds == full_hold(@program) }
+  claim if result and @program is :leak_test { @rise is some(rise) and rise <= 1.3 }
 
   not @is_running() and @failure is none
 }
@@ -278,6 +324,7 @@ pub fn Cycle.valves(self) -> Valves {
 pub fn Cycle.observe(edit self, reading: Reading) {
   require @is_running()
   claim @readings == old @readings + [reading]
+  claim @valves_used == old @valves_used + [old @valves()]
 
   // Only a client aborts a cycle.
   claim if old @failure is none { @failure?.reason != :aborted }
@@ -304,6 +351,7 @@ pub fn Cycle.observe(edit self, reading: Reading) {
     }
   }
 
+  spec valves = @valves()
   decision = @decide(reading)
   rise = if @phase() is :measuring and decision is not :stay { @rise_to(reading) } else { @rise }
   wind_down = @wind_down_phase()
@@ -314,6 +362,7 @@ pub fn Cycle.observe(edit self, reading: Reading) {
   @rise = rise
   @elapsed += 1
   @readings = proof_only(@readings + [reading])
+  @valves_used = proof_only(@valves_used + [valves])
   next: Phase = match decision {
     :stay => @progress.phase
     :enter(phase) => phase

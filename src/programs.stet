@@ -92,8 +92,7 @@ pub spec fn is_shown(reason: Reason, program: Program, reading: Reading) -> Bool
     :cold_load => has_pressure and not is_sterilizing(program, reading)
     :too_cold => reading.chamber < low or reading.drain < low or reading.load < low
     :too_hot => reading.chamber > low + 3 or reading.drain > low + 3 or reading.load > low + 3
-    :leak => program is :leak_test and reading.pressure > 10
-    :aborted => false
+    :leak | :aborted => false  // One reading isn't enough.
   }
 }
 

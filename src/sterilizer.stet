@@ -237,7 +237,9 @@ pub fn Sterilizer.abort(edit self) {
 pub fn Sterilizer.run_one_second(edit self) {
   // A running cycle misses no second, and is judged on what the gauges show.
   claim if old @cycle is some(before) and before.is_running() {
-    @cycle is some(after) and after.readings == before.readings + [@chamber.read()]
+    @cycle is some(after)
+      and after.readings == before.readings + [@chamber.read()]
+      and after.valves_used == before.valves_used + [before.valves()]
   }
 
   // The chamber does what its cycle says, and is vented or open whenever none is running.
