@@ -40,6 +40,24 @@ pub type Sterilizer {
 
   claim if @cycle is some(cycle) { cycle.number == @cycles_started and cycle.number >= 1 }
 
+  // The history gets each cycle as it ends, and nothing in it ever changes.
+  claim if @cycle is some(cycle) and cycle.is_running() {
+    @service.history.size == @cycles_started - 1
+  } else {
+    @service.history.size == @cycles_started
+      and (@cycle is none or @service.history.last() == @cycle)
+  }
+
+  claim every method {
+    before = old @service.history
+    before.size <= @service.history.size and @service.history[..before.size] == before
+  }
+
+  // **Once a test has failed, no load's cycle runs until that same test has passed.**
+  claim if @cycle is some(cycle) and cycle.is_running() and programs.is_for_loads(cycle.program) {
+    service.is_in_service(@service.history)
+  }
+
   // Only `start` uses up a number, and no number is used twice.
   claim every method except [start] { @cycles_started == old @cycles_started }
 
@@ -108,7 +126,7 @@ spec fn proper_door(machine: Sterilizer) -> Door {
 pub spec fn may_start(machine: Sterilizer, program: Program) -> Bool {
   not machine.is_running()
     and machine.open_door is none
-    and (not programs.is_for_loads(program) or machine.service.owed_tests().is_empty())
+    and (not programs.is_for_loads(program) or service.is_in_service(machine.service.history))
     and if machine.load is some(load) {
       program is not :leak_test
         and proper_door(machine) is :dirty
