@@ -6,7 +6,7 @@ import ./gauges { Reading }
 import ./loads { Load }
 import ./programs { Program }
 import ./protocol { Command }
-import ./state { State, is_kept, keeps_records }
+import ./state { State, is_kept, is_recall_of, keeps_records, may_recall }
 import ./sterilizer { Door, Sterilizer }
 
 // Returns the reply.
@@ -19,6 +19,13 @@ pub fn run(edit state: State, command: Command) -> Text {
   }
 
   claim keeps_records(old state, state)
+
+  // **`RECALL n` replies with the loads since that test last passed.**
+  claim if command is :recall(number) { succeeds == may_recall(number, state.machine) }
+  claim if command is :recall(number) and succeeds {
+    recall = state.recall(number)
+    is_recall_of(number, recall, state.machine) and result == "OK {json.encode(recall)}"
+  }
 
   // `START` replies with the number of the cycle that it started.
   claim if command is :start(program) and succeeds {

@@ -49,6 +49,7 @@ pub fn of(cycle: Cycle, ended_at: Size, last_pass: Size?) -> Record {
   require not cycle.is_running()
 
   claim describes(result, cycle) and result.started_at + result.seconds == ended_at
+  claim result.last_pass == last_pass
 
   // A record gives either a pass with a full hold or a small rise, or the cycle's first failure.
   claim result.failure == cycle.failure and result.hold == cycle.hold

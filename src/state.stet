@@ -2,10 +2,11 @@
 // leaves the state as it was.
 import shared_state { SharedState, Table, Visitor }
 import ./conditions { Setting }
-import ./loads { Load }
+import ./loads { Label, Load }
 import ./programs { Program }
 import ./records { Recall, RecalledLoad, Record }
 import ./refusal { Refusal }
+import ./service
 import ./sterilizer { Door, Sterilizer }
 
 const max_records = 10_000  // Older ones are dropped.
@@ -26,6 +27,16 @@ pub type State {
   // **When a cycle ends, its record is made from it.**
   claim if @machine.cycle is some(cycle) and not cycle.is_running() {
     @records.get(cycle.number) is some(record) and records.describes(record, cycle)
+  }
+
+  // Each record describes its cycle in the history, and knows its test's last pass up to then.
+  claim every number: Int {
+    if @records.get(number) is some(record) {
+      history = @machine.service.history
+      1 <= number <= history.size
+        and records.describes(record, history[number - 1])
+        and service.is_latest(record.last_pass, history[..number], record.program, :passed)
+    }
   }
 
   // **A record never changes afterwards.**
@@ -59,6 +70,47 @@ pub spec fn keeps_records(before: State, after: State) -> Bool {
       after.records.get(number) == record or number <= cycles_ended(after.machine) - 10_000
     }
   }
+}
+
+// Whether a cycle still has its record, and was a test that failed other than by an abort.
+pub spec fn may_recall(number: Int, machine: Sterilizer) -> Bool {
+  is_kept(number, machine)
+    and machine.service.history.get(number - 1) is some(cycle)
+    and service.verdict(cycle, cycle.program) == :failed
+}
+
+// What a recall has to say, going by every cycle that there has been, even those that have expired.
+pub spec fn is_recall_of(number: Int, recall: Recall, machine: Sterilizer) -> Bool {
+  history = machine.service.history
+  failed = history.get(number - 1) else return false
+  first = (recall.since else 0) + 1
+  service.is_latest(recall.since, history[..number - 1], failed.program, :passed)
+    and recall.complete == (every cycle in first..number { is_kept(cycle, machine) })
+    and lists_passed_loads(recall.loads, first, number, machine)
+}
+
+// Whether these are just the loads that passed in a span and still have records, oldest first.
+spec fn lists_passed_loads(
+  loads: [RecalledLoad],
+  first: Int,
+  end: Int,
+  machine: Sterilizer,
+) -> Bool {
+  (every cycle in first..end {
+    if kept_label(cycle, machine) is not none {
+      any load in loads { load.cycle == cycle }
+    }
+  })
+    and (every load in loads {
+      first <= load.cycle < end and kept_label(load.cycle, machine) == load.label
+    })
+    and every at in 1..loads.size { loads[at - 1].cycle < loads[at].cycle }
+}
+
+// The label of the load that a cycle sterilized, if it did and its record is kept.
+spec fn kept_label(number: Int, machine: Sterilizer) -> Label? {
+  cycle = machine.service.history.get(number - 1) else return none
+  if is_kept(number, machine) and cycle.has_sterilized() { cycle.load?.label } else { none }
 }
 
 pub fn State.new() -> State { State {} }
@@ -112,12 +164,17 @@ pub fn State.record(self, number: Int) -> Record {
 }
 
 pub fn State.recall(self, number: Int) -> Recall {
+  claim succeeds == may_recall(number, @machine)
+  claim if succeeds { is_recall_of(number, result, @machine) }
+
   failed = @record(number)
   if not failed.is_failed_test() { fail Refusal.not_a_failed_test }
 
   first = (failed.last_pass else 0) + 1
   var loads = List<RecalledLoad>()
   for cycle in max(first, number - max_records)..number {
+    invariant lists_passed_loads(loads, first, cycle, @machine)
+
     if @records.get(cycle)?.to_recall() is some(load) { loads.push(load) }
   }
 
