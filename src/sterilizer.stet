@@ -78,7 +78,7 @@ pub type Sterilizer {
     }
   }
 
-  // **A load goes in on the dirty side, and comes out on the clean side exactly if it passed.**
+  // **A load goes in on the dirty side, and comes out on the clean side exactly if it's sterile.**
   claim every method {
     if @load != old @load {
       if old @load is none {
