@@ -40,3 +40,4 @@ A test is a cycle of `leak_test` or `bowie_dick`. A load's cycle is one of any o
 - Conditions stay as they were set from one cycle to the next. A value may have two decimal places, or one for `steam_pressure`.
 - The latest 10,000 records are kept. A label may have 200 bytes of UTF-8, and a line 1,024 bytes.
 - A connection is closed after 2 hours of silence, or if a line takes over 30 seconds to arrive. A cycle goes on without its client.
+- A recall can be 12 MB. If the server is short of memory, a long one waits for some, and gets `server_full` if that takes too long.
