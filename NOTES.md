@@ -1,7 +1,7 @@
 # Notes
 
 ## Open questions about the spec
-None.
+- Should `ABORT now` vent a hot liquid? Its ticket says that the phase becomes `venting` at once, with no exception, but that would break rule 7. The rule is kept: if the liquid's probe reads 90 °C or more, `ABORT now` does just what `ABORT` does. It replies `OK`, and the liquid is cooled first.
 
 ## Rules that must always hold
 1. The clean door opens only after a load's cycle has passed, and only on the load that went through it. A test never unlocks it.
@@ -15,6 +15,8 @@ None.
 9. Once a test has failed, other than by an abort, no load's cycle starts until that same test has passed.
 10. A leak test passes only after 10 full minutes shut, from 10 kPa or less, with a rise of at most 1.3 kPa.
 11. A recall that says it's complete leaves out no passed load in its span.
+12. A cycle that's stopped by `ABORT now` never passes.
+13. Clients that never send `ABORT now` see nothing of it: no other command skips a wind-down.
 
 A test is a cycle of `leak_test` or `bowie_dick`. A load's cycle is one of any other program.
 
@@ -22,9 +24,10 @@ A test is a cycle of `leak_test` or `bowie_dick`. A load's cycle is one of any o
 - A failed load may be run again without being taken out. A passed one may not.
 - A test pack stays used for as long as it's inside, even if the dirty door is opened. Each `LOAD` puts in a new pack, whatever its label.
 - After its load is out, the clean door can be opened again until the dirty door has been, or a leak test has started. Opening the dirty door also clears `cycle` and `phase` from the status.
-- Opening a door that's open, closing one that's shut and aborting a cycle that has failed but is still winding down all succeed, and change nothing.
+- Opening a door that's open, closing one that's shut and a plain `ABORT` of a cycle that has failed but is still winding down all succeed, and change nothing.
 - An abort fails a cycle until it's done, even after a complete hold. A leak test that's aborted as it vents keeps its `rise`.
-- A test that has already failed keeps its reason if it's then aborted, and so still puts the machine out of service.
+- `ABORT now` vents a liquid at once if the liquid's own probe reads below 90 °C, however hot the chamber is. If it's too hot for that, the request isn't remembered: cooling ends as usual, once all three probes are below 90 °C.
+- A test that has already failed keeps its reason if it's then aborted in either way, and so still puts the machine out of service.
 - A leak test is judged only at the end of `settling` and of `measuring`, however high the pressure gets before then.
 - A recall's span leaves out both tests, so it can be complete after the record of `since` has expired. Failed and aborted tests don't move `since`.
 - A broken hold doesn't start again. The cycle fails.
