@@ -53,7 +53,7 @@ pub fn run(edit state: State, command: Command) -> Text {
     :unload => succeeds == (before.open_door is not none and before.load is not none)
       and if succeeds { state.machine.load is none }
     :start(program) => succeeds == sterilizer.may_start(before, program)
-    :abort => succeeds == before.is_running()
+    :abort(_) => succeeds == before.is_running()
       and if succeeds { state.machine.cycle?.failure is not none }
     :advance(seconds) => succeeds and state.clock == old state.clock + seconds
     :status | :set(_) => succeeds
@@ -67,7 +67,7 @@ pub fn run(edit state: State, command: Command) -> Text {
     :load(load) => state.put_in(load)
     :unload => return "OK {json.encode(state.take_out())}"
     :start(program) => return "OK {state.start(program)}"
-    :abort => state.abort()
+    :abort(kind) => state.abort(kind)
     :record(cycle) => return "OK {json.encode(state.record(cycle))}"
     :recall(cycle) => return "OK {json.encode(state.recall(cycle))}"
     :set(setting) => state.set(setting)

@@ -66,7 +66,7 @@ fn Inspector.perform(edit self, action: Action) {
       expect reply == "OK {@entries.size}" and @open_doors.is_empty()
       expect is_test(program) or @owed.is_empty()
     }
-    :abort => _ = @is_accepted(:abort)
+    :abort => _ = @is_accepted(:abort(:plain))
     :set(setting) => expect @is_accepted(:set(setting))
     :wait(seconds) => for _ in 0..seconds { @wait_a_second() }
     :load_and_start(program, kg) => {

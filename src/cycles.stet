@@ -29,7 +29,7 @@ const max_rise: Kpa = 1.3
 
 // In order, except that the first two repeat, and that a load is either dried or cooled. A failure
 // skips ahead to that, so that the chamber always ends up safe to open. A leak test goes from
-// pumping to settling, and its failure skips to venting.
+// pumping to settling, and its failure skips to venting. So may `ABORT now`, in any cycle.
 pub type Phase =
   | pumping
   | steaming
@@ -51,6 +51,9 @@ pub Hold is Json
 
 pub data Failure { reason: Reason, second: Size, phase: Phase, gauges: Reading }
 pub Failure is Json
+
+// A plain abort leaves the cycle to wind down, and `now` skips that where it's safe to.
+pub type AbortKind = plain | now
 
 // The moment that a cycle moved on to a phase.
 pub data Step { second: Size, phase: Phase, gauges: Reading }
@@ -380,15 +383,20 @@ pub fn Cycle.observe(edit self, reading: Reading) {
   @progress.move_to(next, @elapsed, reading)
 }
 
-pub fn Cycle.abort(edit self, reading: Reading) {
+pub fn Cycle.abort(edit self, reading: Reading, kind: AbortKind = :plain) {
   claim succeeds == old @is_running()
   claim if succeeds { @failure is not none and @is_running() }
 
   if not @is_running() { fail Refusal.not_running }
-  if @failure is not none { return }
-  wind_down = @wind_down_phase()
-  @failure = Failure { reason: :aborted, second: @elapsed, phase: @progress.phase, gauges: reading }
-  @progress.move_to(wind_down, @elapsed, reading)
+
+  // A hot liquid would boil if it were vented, so nothing skips its cooling.
+  has_hot_liquid = @program.is_for_liquids and reading.load >= venting_temperature
+  next: Phase = if kind is :now and not has_hot_liquid { :venting } else { @wind_down_phase() }
+  if @failure is none {
+    @failure = Failure { reason: :aborted, second: @elapsed, phase: @phase(), gauges: reading }
+  }
+
+  @progress.move_to(next, @elapsed, reading)
 }
 
 // Where the cycle goes once its hold is over, or it has failed.

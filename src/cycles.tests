@@ -343,3 +343,48 @@ test "an aborted leak test vents, and has a rise only if it measured in full" {
   expect cycle.reason() == :aborted and cycle.failure?.phase == phase
   expect (cycle.rise is not none) == (phase is :venting)
 }
+
+// ## ABORT now
+
+test "ABORT now goes from any phase straight to venting, and a later abort changes nothing" {
+  phases: List<(Program, List<Phase>)> = [
+    (:solid_134, [:pumping, :steaming, :heating, :equalizing, :holding, :drying, :venting]),
+    (:liquid_121, [:pumping, :steaming, :heating, :equalizing, :holding, :cooling, :venting]),
+    (:leak_test, [:pumping, :settling, :measuring, :venting]),
+  ]
+  (program, its_phases) = each(phases)
+  phase = each(its_phases)
+  var cycle = started(program)
+  cycle.hurry_to(phase)
+  second = cycle.elapsed
+  gauges = Reading { ..good, load: if program.is_for_liquids { 89.99 } else { 135 } }
+  var steps = copy cycle.steps()
+  if phase is not :venting { steps.push(Step { second, phase: :venting, gauges }) }
+
+  cycle.abort(gauges, :now)
+  cycle.abort(good, each(AbortKind.all))
+  expect cycle.failure == Failure { reason: :aborted, second, phase, gauges }
+  expect cycle.steps() == steps and cycle.valves() == :vent
+  cycle.finish()
+  expect not cycle.has_passed()
+}
+
+test "ABORT now does just what ABORT does to a liquid at 90 °C" {
+  var cycle = started(:liquid_121)
+  cycle.hurry_to(each(Phase.all.filter(p => p is not :drying | :settling | :measuring | :done)))
+  was_venting = cycle.phase() is :venting
+  hot = Reading { ..vented, load: 90 }
+  var plain = copy cycle
+  plain.abort(hot)
+  cycle.abort(hot, :now)
+  expect cycle.failure == plain.failure and cycle.progress == plain.progress
+  expect cycle.valves() == if was_venting { :vent } else { :cool(215) }
+}
+
+test "ABORT now cuts short the wind-down of a cycle that has failed, and keeps its failure" {
+  var cycle = started(each(Program.all))
+  cycle.feed(310, Reading { ..good_at_121, pressure: 115 })
+  first = cycle.failure
+  cycle.abort(vented, :now)
+  expect first?.second == 300 and cycle.failure == first and cycle.phase() == :venting
+}

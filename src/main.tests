@@ -484,3 +484,145 @@ test "when an abort races the failure of a test, the record and the service agre
     }
   })
 }
+
+// ## ABORT now
+
+fn start_tray() {
+  load("tray instruments 12")
+  perform(["START solid_134"])
+}
+
+fn current_phase() -> Text {
+  json.parse(send("tracker", "STATUS").trim_prefix("OK ")).at("phase").text()
+}
+
+fn expect_aborted(record: Record, second: Int, phase: Phase) {
+  expect record.outcome == :failed
+  expect record.failure is some(failure)
+    and failure.reason == :aborted
+    and failure.second == second
+    and failure.phase == phase
+}
+
+// A record's last steps, each as its phase and its second.
+fn last_steps(record: Record, count: Size) -> Text {
+  record.steps.last_items(count).map(step => "{step.phase.name} {step.second}").join(", ")
+}
+
+test "the wrong program is stopped at once, and the next cycle is dried in full" {
+  with_server(() => {
+    start_tray()
+    perform(["ADVANCE 10"])
+    expect send("operator", "ABORT now") == "OK"
+    expect current_phase() == "venting"
+    perform(["ADVANCE 30"])
+    record = record_of(1)
+    expect_aborted(record, 10, :pumping)
+    expect record.steps.size == 2 and last_steps(record, 2) == "venting 10, done 19"
+
+    expect send("operator", "START solid_121") == "OK 2"
+    perform(["ADVANCE 5000"])
+    rerun = record_of(2)
+    [drying, venting, _] = rerun.steps.last_items(3) else panic("it has more steps than that")
+    expect rerun.outcome == :passed and drying.phase == :drying and venting.phase == :venting
+    expect venting.second - drying.second == 300
+  })
+}
+
+test "after ABORT now in the hold, the dirty door opens once the pressure is out" {
+  with_server(() => {
+    start_tray()
+    perform(["ADVANCE 500"])
+    status = send("tracker", "STATUS")
+    expect send("operator", "ABORT now") == "OK"
+    expect send("porter", "OPEN dirty") == "ERR under_pressure"
+    perform(["ADVANCE 30"])
+    record = record_of(1)
+    expect_aborted(record, 500, :holding)
+    expect record.failure is some(failure) and status.contains(json.encode(failure.gauges))
+    expect record.hold?.seconds == 62
+    expect last_steps(record, 3) == "holding 438, venting 500, done 514"
+    expect send("porter", "OPEN dirty") == "OK"
+  })
+}
+
+test "ABORT now fails a cycle that's drying after a full hold" {
+  with_server(() => {
+    start_tray()
+    perform(["ADVANCE 700"])
+    expect current_phase() == "drying"
+    perform(["ABORT now", "ADVANCE 30"])
+    expect_aborted(record_of(1), 700, :drying)
+    expect record_of(1).hold?.seconds == 180
+    expect send("nurse", "OPEN clean") == "ERR not_passed"
+    expect send("porter", "OPEN dirty") == "OK"
+  })
+}
+
+test "ABORT now cuts short the drying after a plain abort" {
+  with_server(() => {
+    start_tray()
+    perform(["ADVANCE 500", "ABORT", "ADVANCE 20"])
+    expect current_phase() == "drying"
+    for command in ["ABORT now", "ABORT", "ABORT now"] {
+      expect send("operator", command) == "OK"
+      expect current_phase() == "venting"
+    }
+
+    perform(["ADVANCE 30"])
+    expect_aborted(record_of(1), 500, :holding)
+    expect last_steps(record_of(1), 3) == "drying 500, venting 520, done 531"
+  })
+}
+
+test "a test that has failed puts the machine out of service, even after ABORT now" {
+  with_server(() => {
+    perform(["SET steam_air 1"])
+    load("p test_pack 7")
+    perform(["START bowie_dick", "ADVANCE 500"])
+    expect current_phase() == "drying"
+    perform(["ABORT now", "ADVANCE 30"])
+    record = record_of(1)
+    expect record.outcome == :failed
+    expect record.failure?.reason == :trapped_air and record.failure?.second == 432
+    expect record.steps.any(step => step.phase is :venting and step.second == 500)
+    expect owed_tests() == `["bowie_dick"]`
+    expect send("tracker", "RECALL 1") == `OK {"loads":[],"complete":true}`
+  })
+}
+
+test "ABORT now needs a running cycle and no other words, and stops a leak test" {
+  with_server(() => {
+    expect send("operator", "ABORT now") == "ERR not_running"
+    perform(["START leak_test", "ADVANCE 500"])
+    expect send("operator", "ABORT later") == "ERR bad_argument"
+    expect send("operator", "ABORT now now") == "ERR bad_argument"
+    expect current_phase() == "measuring"
+    perform(["ABORT now", "ADVANCE 30"])
+    expect_aborted(record_of(1), 500, :measuring)
+    expect record_of(1).rise is none and owed_tests() is none
+    expect send("operator", "ABORT now") == "ERR not_running"
+  })
+}
+
+test "ABORT now vents a liquid that's still cold, and cools one that's hot" {
+  with_server(() => {
+    load("saline liquid 10")
+    perform(["START liquid_121", "ADVANCE 20", "ABORT now"])
+    expect current_phase() == "venting"
+    perform(["ADVANCE 30"])
+    expect_aborted(record_of(1), 20, :pumping)
+
+    perform(["START liquid_121", "ADVANCE 1000"])
+    for _ in 0..2 {
+      expect send("operator", "ABORT now") == "OK"
+      expect current_phase() == "cooling"
+      perform(["ADVANCE 30"])
+    }
+
+    perform(["ADVANCE 5000"])
+    record = record_of(2)
+    expect_aborted(record, 1000, :holding)
+    expect record.steps.any(step => step.phase is :venting and step.gauges.load < 90)
+  })
+}

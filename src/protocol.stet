@@ -1,5 +1,6 @@
 // Parses a line into a command.
 import ./conditions { Amount, Leak, Percent, Setting, Superheat, SupplyPressure }
+import ./cycles { AbortKind }
 import ./gauges { Celsius, Kpa }
 import ./loads { Kilograms, Label, Load, LoadKind }
 import ./programs { Program }
@@ -16,7 +17,7 @@ pub type Command =
   | load(Load)
   | unload
   | start(Program)
-  | abort
+  | abort(AbortKind)
   | record(cycle: Int)
   | recall(cycle: Int)
   | set(Setting)
@@ -40,7 +41,7 @@ fn parse_command(verb: Str, arguments: [Str]) -> Command? {
     "LOAD" => :load(try parse_load(arguments))
     "UNLOAD" => without_arguments(:unload, arguments)
     "START" => :start(try Program.from_name(try only(arguments)))
-    "ABORT" => without_arguments(:abort, arguments)
+    "ABORT" => :abort(try parse_abort(arguments))
     "RECORD" => :record(try parse_whole_number(arguments))
     "RECALL" => :recall(try parse_whole_number(arguments))
     "SET" => :set(try parse_setting(arguments))
@@ -69,6 +70,14 @@ fn parse_load(arguments: [Str]) -> Load? {
   }
 
   if load.kind is :test_pack and load.kg != loads.test_pack_kg { none } else { load }
+}
+
+fn parse_abort(arguments: [Str]) -> AbortKind? {
+  match arguments {
+    [] => :plain
+    ["now"] => :now
+    else => none
+  }
 }
 
 fn parse_setting(arguments: [Str]) -> Setting? {

@@ -37,6 +37,13 @@ expect parse("RECALL") fails :bad_argument
 expect parse("ADVANCE 86400") == :advance(86_400)
 expect parse("ADVANCE 86401") fails :bad_argument
 
+expect parse("ABORT") == :abort(:plain)
+expect parse("ABORT now") == :abort(:now)
+
+test "only `now` may follow ABORT" {
+  expect parse("ABORT {each("later", "plain", "NOW", "now now")}") fails :bad_argument
+}
+
 expect parse("SET leak 0.13") == :set(:leak(0.13))
 expect parse("SET steam_pressure 600") == :set(:steam_pressure(600))
 expect parse("SET steam_air 3.5") == :set(:steam_air(3.5))
@@ -58,7 +65,10 @@ test "a setting has to be a number in its range" {
 }
 
 test "any line is parsed or refused, and a known verb is never unknown" (verb: u8, rest: List<u8>) {
-  verbs = ["", "OPEN ", "LOAD x liquid ", "START ", "RECORD ", "RECALL ", "SET leak ", "ADVANCE "]
+  verbs = [
+    "", "OPEN ", "LOAD x liquid ", "START ", "ABORT ", "RECORD ", "RECALL ", "SET leak ",
+    "ADVANCE ",
+  ]
   start = verbs[Int(verb) % verbs.size]
   _ = parse(concat([start, rest])) catch reason {
     expect reason is :bad_argument or (reason is :unknown_command and start.is_empty())

@@ -2,6 +2,7 @@
 // leaves the state as it was.
 import shared_state { SharedState, Table, Visitor }
 import ./conditions { Setting }
+import ./cycles { AbortKind }
 import ./loads { Label, Load }
 import ./programs { Program }
 import ./records { Recall, RecalledLoad, Record }
@@ -132,7 +133,7 @@ pub fn State.take_out(edit self) -> Load { @machine.take_out() }
 
 pub fn State.start(edit self, program: Program) -> Size { @machine.start(program) }
 
-pub fn State.abort(edit self) { @machine.abort() }
+pub fn State.abort(edit self, kind: AbortKind = :plain) { @machine.abort(kind) }
 
 pub fn State.set(edit self, setting: Setting) { @machine.set(setting) }
 

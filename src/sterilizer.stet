@@ -1,7 +1,7 @@
 // The whole machine, and the interlocks on its doors. Other modules can't write its fields.
 import ./chamber { Chamber, Valves }
 import ./conditions { Conditions, Setting }
-import ./cycles { Cycle }
+import ./cycles { AbortKind, Cycle }
 import ./gauges { Celsius, Kpa, Reading }
 import ./loads { Load }
 import ./programs { Program }
@@ -246,10 +246,10 @@ pub fn Sterilizer.start(edit self, program: Program) -> Size {
   @cycles_started
 }
 
-pub fn Sterilizer.abort(edit self) {
+pub fn Sterilizer.abort(edit self, kind: AbortKind = :plain) {
   reading = @reading()
   edit cycle = @cycle else fail Refusal.not_running
-  cycle.abort(reading)
+  cycle.abort(reading, kind)
 }
 
 pub fn Sterilizer.run_one_second(edit self) {
