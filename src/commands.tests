@@ -1,6 +1,7 @@
 // Runs generated sessions. These checks cover what the proofs leave out: that each command calls
 // the right function, that the physics stays sane, and that every cycle ends.
 import ./conditions { Setting }
+import ./cycles { AbortKind }
 import ./loads { Kilograms, LoadKind }
 import ./programs { Program }
 import ./records { Recall, RecalledLoad, Record }
@@ -14,7 +15,7 @@ type Action =
   | load(LoadKind, Kilograms)
   | unload
   | start(Program)
-  | abort
+  | abort(AbortKind)
   | set(Setting)
   | wait(seconds: u8)
   | load_and_start(Program, Kilograms)
@@ -66,7 +67,7 @@ fn Inspector.perform(edit self, action: Action) {
       expect reply == "OK {@entries.size}" and @open_doors.is_empty()
       expect is_test(program) or @owed.is_empty()
     }
-    :abort => _ = @is_accepted(:abort(:plain))
+    :abort(kind) => @abort(kind)
     :set(setting) => expect @is_accepted(:set(setting))
     :wait(seconds) => for _ in 0..seconds { @wait_a_second() }
     :load_and_start(program, kg) => {
@@ -101,6 +102,18 @@ fn Inspector.open(edit self, door: Door) {
   expect 99.3 <= shown.gauges.pressure <= 103.3
   expect @load?.kind != :liquid or shown.gauges.load <= 80
   if door is :clean { expect @is_clean } else { @is_clean = false }
+}
+
+fn Inspector.abort(edit self, kind: AbortKind) {
+  before = status_of(@state)
+  if not @is_accepted(:abort(kind)) { return }
+
+  is_liquid = @load?.kind == :liquid
+  should_vent = before.phase == :venting
+    or @load is none
+    or (kind is :now and not (is_liquid and before.gauges.load >= 90))
+  wind_down: Phase = if is_liquid { :cooling } else { :drying }
+  expect status_of(@state).phase == if should_vent { :venting } else { wind_down }
 }
 
 fn Inspector.wait_a_second(edit self) {
@@ -206,7 +219,7 @@ test "no session breaks a rule or traps a load" (actions: List<Action>) {
   inspector.check_records()
 }
 
-type Fault = sound | leaking | aborted
+type Fault = sound | leaking | aborted(AbortKind)
 
 // Unlike the sessions above, these get through many cycles.
 test "any run of tests and loads owes and recalls what it should" (cycles: List<(Program, Fault)>) {
@@ -216,7 +229,7 @@ test "any run of tests and loads owes and recalls what it should" (cycles: List<
     may_start = is_test(program) or inspector.owed.is_empty()
     inspector.perform(:load_and_start(program, 1))
     expect inspector.state.machine.is_running() == may_start
-    if fault is :aborted { inspector.perform(:abort) }
+    if fault is :aborted(kind) { inspector.perform(:abort(kind)) }
     inspector.empty_the_chamber()
     inspector.perform(:close(:clean))
     inspector.check_status()
@@ -242,10 +255,43 @@ test "a door that opens just after an early abort is safe" {
   var inspector = Inspector {}
   inspector.perform(:load_and_start(:liquid_121, 3))
   inspector.perform(:wait(9))
-  inspector.perform(:abort)
+  inspector.perform(:abort(each(AbortKind.all)))
   inspector.perform(:wait(10))
   inspector.perform(:open(:dirty))
   expect inspector.open_doors.has(:dirty)
   inspector.perform(:wait(60))
   expect inspector.state.machine.reading().pressure == 101.3
+}
+
+test "a liquid neither boils nor is left in a vacuum, whenever ABORT now comes" (
+  kg: Kilograms,
+  setting: Setting?,
+  seconds: u16,
+) {
+  var inspector = Inspector {}
+  if setting is some(fault) { inspector.perform(:set(fault)) }
+  inspector.perform(:load_and_start(:liquid_121, kg))
+  for _ in 0..seconds {
+    if inspector.state.machine.is_running() { inspector.wait_a_second() } else { break }
+  }
+
+  inspector.perform(:abort(:now))
+  inspector.empty_the_chamber()
+}
+
+// The steam goes on heating it for a few seconds after that.
+test "a liquid of any weight doesn't boil if it's vented at the last second below 90 °C" {
+  var inspector = Inspector {}
+  inspector.perform(:set(:steam_pressure(each(400, 600))))
+  inspector.perform(:load_and_start(:liquid_121, each(1..=100)))
+  var ahead = copy inspector.state.machine
+  ahead.run_one_second()
+  while ahead.reading().load < 90 {
+    ahead.run_one_second()
+    inspector.wait_a_second()
+  }
+
+  inspector.perform(:abort(:now))
+  expect status_of(inspector.state).phase == :venting
+  inspector.empty_the_chamber()
 }

@@ -626,3 +626,22 @@ test "ABORT now vents a liquid that's still cold, and cools one that's hot" {
     expect record.steps.any(step => step.phase is :venting and step.gauges.load < 90)
   })
 }
+
+test "when both kinds of abort race the clock, the cycle fails once and isn't dried again" {
+  with_server(() => {
+    start_tray()
+    perform(["ADVANCE 500"])
+    replies = simulate(
+      only: [],
+      () => tasks.map(["ABORT", "ABORT now", "ADVANCE 5"], command => send(command, command)),
+    )
+    expect replies == ["OK", "OK", "OK"] and current_phase() == "venting"
+    perform(["ADVANCE 30"])
+    record = record_of(1)
+    held = record.hold?.seconds else panic("the hold had begun")
+    expect held is 62 | 67
+    expect_aborted(record, 438 + held, :holding)
+    expect record.steps.count(step => step.phase is :venting) == 1
+    expect send("nurse", "OPEN clean") == "ERR not_passed"
+  })
+}

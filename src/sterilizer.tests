@@ -319,7 +319,7 @@ test "a hot liquid keeps its pressure as it cools, and can't boil once it's vent
   var machine = loaded(Load { ..saline, kg: each(1, 20, 50) })
   _ = machine.start(:liquid_121)
   machine.run_until(:holding)
-  if each(true, false) { machine.abort() }
+  if each(true, false) { machine.abort(each(AbortKind.all)) }
   while machine.cycle?.phase() != :venting {
     expect machine.reading().pressure >= 200
     machine.run_one_second()
@@ -399,7 +399,13 @@ test "a leak while drying fails a cycle whose hold was good" {
     and failure.phase == :drying
 }
 
-data EarlierCycle { program: Program, kg: loads.Kilograms, conditions: Conditions, seconds: u8 }
+data EarlierCycle {
+  program: Program,
+  kg: loads.Kilograms,
+  conditions: Conditions,
+  seconds: u8,
+  abort: AbortKind,
+}
 
 // These are the heaviest loads that "ordinary loads pass" runs on a new machine.
 test "an ordinary load passes whatever the machine ran before it" (earlier: EarlierCycle) {
@@ -417,7 +423,7 @@ test "an ordinary load passes whatever the machine ran before it" (earlier: Earl
   machine.set(:superheat(earlier.conditions.superheat))
   _ = machine.start(earlier.program)
   machine.run_for(5 * Int(earlier.seconds))
-  if machine.is_running() { machine.abort() }
+  if machine.is_running() { machine.abort(earlier.abort) }
   while Door.all.all(door => machine.door_lock(door) is not none) { machine.run_one_second() }
   machine.open(if machine.is_clean() { :clean } else { :dirty })
   if earlier.program is not :leak_test { _ = machine.take_out() }
@@ -561,7 +567,7 @@ test "a failed test is owed from when it's done, even if it's aborted as it wind
   machine.set(:leak(30))
   _ = machine.start(program)
   while machine.cycle?.failure is none { machine.run_one_second() }
-  if each(true, false) { machine.abort() }
+  if each(true, false) { machine.abort(each(AbortKind.all)) }
   while machine.is_running() {
     expect machine.service.owed_tests().is_empty()
     machine.run_one_second()
