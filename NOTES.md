@@ -27,6 +27,7 @@ A test is a cycle of `leak_test` or `bowie_dick`. A load's cycle is one of any o
 - Opening a door that's open, closing one that's shut and a plain `ABORT` of a cycle that has failed but is still winding down all succeed, and change nothing.
 - An abort fails a cycle until it's done, even after a complete hold. A leak test that's aborted as it vents keeps its `rise`.
 - `ABORT now` vents a liquid at once if the liquid's own probe reads below 90 °C, however hot the chamber is. If it's too hot for that, the request isn't remembered: cooling ends as usual, once all three probes are below 90 °C.
+- `ABORT now` leaves steam in the chamber, which goes on warming a liquid as it's vented, to about 95 °C at most. The 80 °C limit is checked as a door opens, and the liquid can gain a few tenths of a degree in the next second.
 - A test that has already failed keeps its reason if it's then aborted in either way, and so still puts the machine out of service.
 - A leak test is judged only at the end of `settling` and of `measuring`, however high the pressure gets before then.
 - A recall's span leaves out both tests, so it can be complete after the record of `since` has expired. Failed and aborted tests don't move `since`.
