@@ -2,6 +2,7 @@
 
 ## Open questions about the spec
 - Should `ABORT now` vent a hot liquid? Its ticket says that the phase becomes `venting` at once, with no exception, but that would break rule 7. The rule is kept: if the liquid's probe reads 90 °C or more, `ABORT now` does just what `ABORT` does. It replies `OK`, and the liquid is cooled first.
+- Should a leak test be refused in a chamber that's still full of steam? `ABORT now` can leave it so, and the steam then condenses during the test and hides a leak of up to about 0.3 kPa a minute. One second with a door open clears it, so this takes a client that unloads within one simulated second, as at `--speed 0`. The test is allowed for now, since no ticket gives such a refusal.
 
 ## Rules that must always hold
 1. The clean door opens only after a load's cycle has passed, and only on the load that went through it. A test never unlocks it.

@@ -645,3 +645,16 @@ test "when both kinds of abort race the clock, the cycle fails once and isn't dr
     expect send("nurse", "OPEN clean") == "ERR not_passed"
   })
 }
+
+// NOTES.md asks the owner about this.
+test "the steam that ABORT now leaves hides a small leak, unless a door is open for a second" {
+  is_aired = each(true, false)
+  with_server(() => {
+    start_tray()
+    perform(["ADVANCE 500", "ABORT now", "ADVANCE 30", "OPEN dirty", "UNLOAD"])
+    if is_aired { perform(["ADVANCE 1"]) }
+    perform(["CLOSE dirty", "SET leak 0.2"])
+    run_leak_test()
+    expect record_of(2).failure?.reason == if is_aired { Reason.leak } else { none }
+  })
+}
