@@ -53,8 +53,11 @@ pub fn run(edit state: State, command: Command) -> Text {
     :unload => succeeds == (before.open_door is not none and before.load is not none)
       and if succeeds { state.machine.load is none }
     :start(program) => succeeds == sterilizer.may_start(before, program)
-    :abort(_) => succeeds == before.is_running()
-      and if succeeds { state.machine.cycle?.failure is not none }
+    :abort(kind) => succeeds == before.is_running()
+      and if succeeds {
+        state.machine.cycle?.failure is not none
+          and sterilizer.is_aborted(before, state.machine, kind)
+      }
     :advance(seconds) => succeeds and state.clock == old state.clock + seconds
     :status | :set(_) => succeeds
     :record(_) | :recall(_) => true

@@ -197,14 +197,42 @@ pub type Cycle {
     if old @failure is not none { @failure == old @failure }
   }
 
-  // **A liquid is vented only on a reading below 90 °C,** however its cycle went.
-  claim every method {
+  // **A liquid is vented only on a reading below 90 °C,** however its cycle went. An abort's
+  // reading isn't one of `readings`, so `abort` has its own claim of this.
+  claim every method except [abort] {
     if @load?.kind == :liquid and is_venting(self) and not is_venting(old self) {
       @elapsed == old @elapsed + 1 and @readings[@elapsed - 1].load < 90
     }
   }
 
-spec fn is_venting(cycle: Cycle) -> Bool { cycle.progress.phase is :venting | :done }
+pub spec fn is_venting(cycle: Cycle) -> Bool { cycle.progress.phase is :venting | :done }
+
+// Whether a cycle is as an abort should leave it. It keeps any earlier failure, and takes at most
+// one step, at that second.
+pub spec fn is_aborted(before: Cycle, after: Cycle, kind: AbortKind, gauges: Reading) -> Bool {
+  second = before.elapsed
+  failure = before.failure else Failure { reason: :aborted, second, phase: before.phase(), gauges }
+  phase = phase_after_abort(before, kind, gauges)
+  after.failure == failure
+    and after.phase() == phase
+    and after.elapsed == second
+    and after.hold == before.hold
+    and after.rise == before.rise
+    and if phase == before.phase() {
+      after.progress == before.progress
+    } else {
+      after.progress.steps == before.progress.steps + [Step { second, phase, gauges }]
+    }
+}
+
+spec fn phase_after_abort(cycle: Cycle, kind: AbortKind, gauges: Reading) -> Phase {
+  if is_venting(cycle) or cycle.program is :leak_test { return :venting }
+  if cycle.load?.kind != :liquid {
+    return if kind is :now { :venting } else { :drying }
+  }
+
+  if kind is :now and gauges.load < 90 { :venting } else { :cooling }
+}
 
 pub spec fn full_hold(program: Program) -> Int {
   if program is :solid_134 { 3 * 60 } else if program is :bowie_dick { 210 } else { 15 * 60 }
@@ -386,6 +414,15 @@ pub fn Cycle.observe(edit self, reading: Reading) {
 pub fn Cycle.abort(edit self, reading: Reading, kind: AbortKind = :plain) {
   claim succeeds == old @is_running()
   claim if succeeds { @failure is not none and @is_running() }
+  claim if succeeds { is_aborted(old self, self, kind, reading) }
+
+  // **No abort vents a hot liquid.**
+  claim if @load?.kind == :liquid and is_venting(self) and not is_venting(old self) {
+    reading.load < 90
+  }
+
+  // A plain abort changes nothing in a cycle that has failed.
+  claim if kind is :plain and old @failure is not none { self == old self }
 
   if not @is_running() { fail Refusal.not_running }
 

@@ -71,6 +71,17 @@ pub type Sterilizer {
     }
   }
 
+  // **A cycle starts to vent a liquid only while its probe reads below 90 °C.**
+  claim every method {
+    if @load?.kind == :liquid
+        and old @cycle is some(before)
+        and @cycle is some(after)
+        and cycles.is_venting(after)
+        and not cycles.is_venting(before) {
+      @chamber.read().load < 90
+    }
+  }
+
   // **A door opens only if both were shut, and it's safe to stand in front of.**
   claim every method {
     if @open_door is not none and @open_door != old @open_door {
@@ -144,6 +155,13 @@ pub spec fn is_way_out(machine: Sterilizer, door: Door) -> Bool {
     and not machine.is_running()
     and is_safe_to_open(machine)
     and door == proper_door(machine)
+}
+
+// Whether the running cycle was aborted in this way, on what the gauges showed.
+pub spec fn is_aborted(before: Sterilizer, after: Sterilizer, kind: AbortKind) -> Bool {
+  before.cycle is some(running)
+    and after.cycle is some(aborted)
+    and cycles.is_aborted(running, aborted, kind, before.chamber.read())
 }
 
 pub fn Sterilizer.new() -> Sterilizer { Sterilizer {} }
@@ -247,6 +265,8 @@ pub fn Sterilizer.start(edit self, program: Program) -> Size {
 }
 
 pub fn Sterilizer.abort(edit self, kind: AbortKind = :plain) {
+  claim if succeeds { is_aborted(old self, self, kind) }
+
   reading = @reading()
   edit cycle = @cycle else fail Refusal.not_running
   cycle.abort(reading, kind)
