@@ -1,5 +1,38 @@
 # Reviews
 
+## 2027-01-09, a second look after `ABORT now`
+
+One new small bug, which fails a load that should pass. Nothing that I tried opened the wrong door or panicked. The code hasn't changed since the review below, and its bug is still there.
+
+I tried these on the built server, over TCP:
+- 472,000 random commands without `ABORT now`, sent both to this build and to the one from before the ticket. Every reply was the same.
+- Each load's program across every weight and the range of each condition, and 48,000 cycles with a fault that comes and goes. Each reason fitted its fault, as NOTES.md describes.
+- 38,000 reruns of a failed load once its fault was mended, each compared with a fresh load. This found the bug.
+- Labels with Unicode spaces, control characters and exactly 200 bytes, bad options, and a port in use.
+- A client that hangs up straight after `ABORT now`, one that stops in mid-line, and 160,000 commands in one stream while 8 other clients poll.
+- 40 clients that never read their 12 MB recalls, a recall as its first records expire, and pausing the process at three speeds.
+
+The inputs start as in the review below.
+
+### Bugs
+
+1. **After `ABORT now`, dense textiles can fail their rerun on a sound machine, even a day later.** This is minor, since it errs on the safe side, needs a supply that's about 20% air or more, and another run passes.
+   - Input: load 50 kg of textiles, `SET steam_air 100`, `START solid_134`, `ADVANCE 500`, `ABORT now`, `SET steam_air 0`, `ADVANCE 600`, `OPEN dirty`, `ADVANCE 86400`, `CLOSE dirty`, `START solid_134`, `ADVANCE 3000`, `RECORD 2`.
+   - Right answer: `passed`. The load has stood for a day with the door open, and NOTES.md says that after a second of that, the chamber holds only the room's air. The same load passes on a new server, with a plain `ABORT` in place of `ABORT now`, or with `UNLOAD` and `LOAD` before `CLOSE dirty`.
+   - What it did: record 2 fails with `cold_load` at second 1095, with the load at 133.86 °C, so the load is blamed for the earlier fault. It happens from 49 to 57 kg, or from 45 to 51 kg if the rerun is `solid_121`. With `steam_air 20`, it's 54 to 57 kg.
+
+### For the owner to decide
+
+These are in addition to the nine below. I saw each one, and the worst are first.
+
+1. **`ABORT now` lets a door open on live steam.** Run `solid_134` on 12 kg of instruments, and send `ADVANCE 500`, `ABORT now` and `ADVANCE 14`. `OPEN dirty` and `UNLOAD` both give `OK`, with the chamber full of steam at 101.6 °C and the load at 134.3 °C. After a plain `ABORT`, they're at 24 and 76 °C when the door unlocks. The spec limits only a liquid's temperature, but a person would be scalded.
+2. **A leaking machine releases loads until someone tests it.** With `SET leak 1.5`, over ten times the leak test's limit, 10 kg of textiles passes `solid_134` and the clean door opens. So does 10 kg of liquid with `leak 300`. NOTES.md leaves small leaks to the leak test, but nothing ever requires a first one.
+3. **A liquid can be above its boiling point as it cools, and still pass.** Run `liquid_121` on 10 kg, and send `ADVANCE 1635` and `SET leak 1000`. For 40 seconds the load is hotter than `saturation`, by up to 5.6 °C. The record says `passed`, and the clean door opens. NOTES.md allows it, since the bottles are sealed.
+4. **Aborted cycles push real records out, even a recall that's still needed.** Pass a load, then fail a leak test with `SET leak 1`, so that `RECALL 2` lists it. Send `START leak_test`, `ABORT` and `ADVANCE 1` 10,000 times, which takes under a second. `RECALL 2` and `RECORD 1` then give `expired`, while the machine is still out of service. A client that's stuck retrying could do this.
+5. **A used test pack can put the machine back in service.** After a failed `bowie_dick`, mend the fault, `UNLOAD` the pack and `LOAD` it again under the same label. It's accepted, and passes. NOTES.md counts each `LOAD` as a new pack.
+6. **An abort names no cycle, so a repeated one can stop someone else's.** One client sends `ABORT now`, and 30 seconds later another starts cycle 2. If the first then sends its command again, it gets `OK`, and cycle 2 fails. `ABORT now` frees the machine within seconds, so this is likelier than it was.
+7. **A blank line closes the connection.** It counts as an `unknown_command`, as does `abort now` in lower case, and the commands after it aren't run.
+
 ## 2027-01-09, after `ABORT now`
 
 One small bug. Nothing that I tried opened the wrong door, passed a broken hold, boiled a liquid or panicked.
