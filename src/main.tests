@@ -3,7 +3,7 @@ import json
 import tasks
 import server/scenarios { checkpoint, send_sigterm, wait, write_bytes }
 import ./cycles { Phase }
-import ./gauges { Kpa }
+import ./gauges { Kpa, Reading }
 import ./programs { Reason }
 import ./records { Record }
 
@@ -543,6 +543,30 @@ test "after ABORT now in the hold, the dirty door opens once the pressure is out
     expect record.hold?.seconds == 62
     expect last_steps(record, 3) == "holding 438, venting 500, done 514"
     expect send("porter", "OPEN dirty") == "OK"
+  })
+}
+
+data Panel is json.Json { dirty_door: Text, clean_door: Text, gauges: Reading }
+
+fn panel() -> Panel {
+  json.decode<Panel>(send("tracker", "STATUS").trim_prefix("OK "))
+}
+
+test "after ABORT now in the hold, no door opens on live steam, but a hot solid locks none" {
+  with_server(() => {
+    start_tray()
+    perform(["ADVANCE 500", "ABORT now"])
+    for _ in 0..30 {
+      perform(["ADVANCE 1"])
+      shown = panel()
+      expect shown.gauges.chamber <= 80
+        or [shown.dirty_door, shown.clean_door] == ["locked", "locked"]
+    }
+
+    record = record_of(1)
+    expect_aborted(record, 500, :holding)
+    expect last_steps(record, 3).starts_with("holding 438, venting 500, done ")
+    expect send("porter", "OPEN dirty") == "OK" and panel().gauges.load > 100
   })
 }
 
