@@ -102,7 +102,7 @@ fn Inspector.open(edit self, door: Door) {
   if not is_opened or not @open_doors.add(door) { return }
 
   expect @open_doors.size == 1
-  expect 99.3 <= shown.gauges.pressure <= 103.3
+  expect 99.3 <= shown.gauges.pressure <= 103.3 and shown.gauges.chamber <= 80
   expect @load?.kind != :liquid or shown.gauges.load <= 80
   if door is :clean { expect @is_clean } else { @is_clean = false }
 }

@@ -125,7 +125,9 @@ pub type Sterilizer {
 
 spec fn is_safe_to_open(machine: Sterilizer) -> Bool {
   reading = machine.chamber.read()
-  99.3 <= reading.pressure <= 103.3 and (machine.load?.kind != :liquid or reading.load <= 80)
+  99.3 <= reading.pressure <= 103.3
+    and reading.chamber <= 80
+    and (machine.load?.kind != :liquid or reading.load <= 80)
 }
 
 spec fn proper_door(machine: Sterilizer) -> Door {

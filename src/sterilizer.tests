@@ -206,6 +206,26 @@ test "no door opens during a cycle" {
   expect machine.open(door) fails :under_pressure
 }
 
+test "a solid's dirty door opens 30 seconds after ABORT now, at any second of its cycle" {
+  solids: List<(Load, Program)> = [
+    (Load { ..gowns, kind: :instruments, kg: 1 }, :solid_134),
+    (Load { ..gowns, kind: :instruments, kg: 100 }, :solid_121),
+    (gowns, :solid_134),
+    (Load { ..gowns, kg: 100 }, :solid_134),
+    (pack, :bowie_dick),
+  ]
+  (load, program) = each(solids)
+  var machine = loaded(load)
+  _ = machine.start(program)
+  while machine.is_running() {
+    var aborted = copy machine
+    aborted.abort(:now)
+    aborted.run_for(30)
+    expect aborted.open(:dirty) succeeds
+    machine.run_one_second()
+  }
+}
+
 test "steam that's left in the chamber can't pull a vacuum through an open door" {
   var machine = loaded(Load { ..saline, kg: 100 })
   _ = machine.start(:liquid_121)
