@@ -670,8 +670,11 @@ test "when both kinds of abort race the clock, the cycle fails once and isn't dr
   })
 }
 
-// NOTES.md asks the owner about this.
-test "the steam that ABORT now leaves hides a small leak, unless a door is open for a second" {
+// ## A leak test straight after another cycle
+
+fn unload() { perform(["OPEN dirty", "UNLOAD", "CLOSE dirty"]) }
+
+test "the steam that ABORT now leaves hides no leak, whether or not a door is open for a second" {
   is_aired = each(true, false)
   with_server(() => {
     start_tray()
@@ -679,6 +682,33 @@ test "the steam that ABORT now leaves hides a small leak, unless a door is open 
     if is_aired { perform(["ADVANCE 1"]) }
     perform(["CLOSE dirty", "SET leak 0.2"])
     run_leak_test()
-    expect record_of(2).failure?.reason == if is_aired { Reason.leak } else { none }
+    expect record_of(2).failure?.reason == :leak
+  })
+}
+
+test "an aborted cycle doesn't put a leaking machine back in service" {
+  with_server(() => {
+    perform(["SET leak 0.3", "START leak_test", "ADVANCE 1100"])
+    expect record_of(1).outcome == :failed and record_of(1).rise == 2.7
+
+    load("p test_pack 7")
+    perform(["START bowie_dick", "ADVANCE 500", "ABORT now", "ADVANCE 30"])
+    unload()
+    perform(["START leak_test", "ADVANCE 1100"])
+    expect record_of(3).failure?.reason == :leak and record_of(3).rise == 2.7
+    expect owed_tests() == `["leak_test"]`
+  })
+}
+
+test "a liquid's plain abort neither hides a small leak nor makes one up" {
+  leaks: List<(Str, Reason?, Kpa)> = [("0.16", :leak, 1.5), ("0", none, 0)]
+  (leak, reason, rise) = each(leaks)
+  with_server(() => {
+    load("x liquid 1")
+    perform(["START liquid_121", "ADVANCE 31", "ABORT"])
+    while panel().dirty_door == "locked" { perform(["ADVANCE 1"]) }
+    unload()
+    perform(["SET leak {leak}", "START leak_test", "ADVANCE 1100"])
+    expect record_of(2).failure?.reason == reason and record_of(2).rise == rise
   })
 }
