@@ -51,6 +51,11 @@ pub spec fn has_same_contents(a: Chamber, b: Chamber) -> Bool {
   identical(Chamber { ..a, conditions: b.conditions }, b)
 }
 
+// Whether it holds the room's air and nothing else, as a new one does.
+pub spec fn is_aired(chamber: Chamber) -> Bool {
+  chamber.air == atmosphere and chamber.steam == 0.0
+}
+
 pub fn Chamber.new() -> Chamber { Chamber {} }
 
 pub fn Chamber.read(self) -> Reading {

@@ -58,6 +58,10 @@ pub type Sterilizer {
     service.is_in_service(@service.history)
   }
 
+  // **No cycle leaves anything in the chamber for the next,** however soon that starts. Steam
+  // would condense in a leak test, and hide a leak.
+  claim if @cycle is none or @cycle?.phase() == :done { chamber.is_aired(@chamber) }
+
   // Only `start` uses up a number, and no number is used twice.
   claim every method except [start] { @cycles_started == old @cycles_started }
 

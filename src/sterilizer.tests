@@ -427,8 +427,15 @@ data EarlierCycle {
   abort: AbortKind,
 }
 
-// These are the heaviest loads that "ordinary loads pass" runs on a new machine.
-test "an ordinary load passes whatever the machine ran before it" (earlier: EarlierCycle) {
+fn Sterilizer.set_all(edit self, conditions: Conditions) {
+  @set(:leak(conditions.leak))
+  @set(:steam_pressure(conditions.steam_pressure))
+  @set(:steam_air(conditions.steam_air))
+  @set(:superheat(conditions.superheat))
+}
+
+// Returns a repaired machine, at the first second that a door unlocks after that cycle.
+fn after(earlier: EarlierCycle) -> Sterilizer {
   earlier_load = Load { label: "earlier", kind: :textiles, kg: earlier.kg }
   var machine = match earlier.program {
     :solid_134 | :solid_121 => loaded(earlier_load)
@@ -437,18 +444,27 @@ test "an ordinary load passes whatever the machine ran before it" (earlier: Earl
     :bowie_dick => loaded(pack)
   }
 
-  machine.set(:leak(earlier.conditions.leak))
-  machine.set(:steam_pressure(earlier.conditions.steam_pressure))
-  machine.set(:steam_air(earlier.conditions.steam_air))
-  machine.set(:superheat(earlier.conditions.superheat))
+  machine.set_all(earlier.conditions)
   _ = machine.start(earlier.program)
   machine.run_for(5 * Int(earlier.seconds))
   if machine.is_running() { machine.abort(earlier.abort) }
   while Door.all.all(door => machine.door_lock(door) is not none) { machine.run_one_second() }
-  machine.open(if machine.is_clean() { :clean } else { :dirty })
-  if earlier.program is not :leak_test { _ = machine.take_out() }
-  machine.close(:clean)
   machine.repair()
+  machine
+}
+
+// This takes no time, and leaves both doors shut.
+fn Sterilizer.unload(edit self) {
+  door: Door = if @is_clean() { :clean } else { :dirty }
+  @open(door)
+  if @load is not none { _ = @take_out() }
+  @close(door)
+}
+
+// These are the heaviest loads that "ordinary loads pass" runs on a new machine.
+test "an ordinary load passes whatever the machine ran before it" (earlier: EarlierCycle) {
+  var machine = after(earlier)
+  machine.unload()
   for owed in machine.service.owed_tests() { machine.run_test(owed) }
 
   (load, program) = each((gowns, Program.solid_121), (saline, Program.liquid_121))
@@ -577,6 +593,23 @@ test "a leak test passes the trade's limit of 0.13 kPa a minute, and fails any l
   expect machine.run_cycle(:leak_test).has_passed()
   machine.set(:leak(max(leak, 0.16)))
   expect reason_of(machine.run_cycle(:leak_test)) is some(:leak | :no_vacuum)
+}
+
+type SmallLeak = conditions.Amount where 0 <= it <= 1  // Any larger one fails before it's measured.
+
+test "a leak test gives just what it does on a new machine, whatever ran before it" (
+  earlier: EarlierCycle,
+  leak: SmallLeak,
+) {
+  var used = after(earlier), new = Sterilizer()
+  used.unload()
+  used.set(:leak(leak))
+  new.set(:leak(leak))
+  test = used.run_cycle(:leak_test)
+  expected = new.run_cycle(:leak_test)
+  expect test.rise == expected.rise and reason_of(test) == reason_of(expected)
+  expect test.steps().map(step => (step.second, step.gauges.pressure))
+    == expected.steps().map(step => (step.second, step.gauges.pressure))
 }
 
 // ## Out of service
