@@ -651,6 +651,27 @@ test "ABORT now vents a liquid that's still cold, and cools one that's hot" {
   })
 }
 
+test "a liquid that's nearly hot stays at 95 °C or less once ABORT now has vented it" {
+  with_server(() => {
+    load("x liquid 2")
+    perform(["SET leak 1000", "SET steam_pressure 600", "START liquid_121", "ADVANCE 41"])
+    perform(["SET leak 0", "ABORT now"])
+    expect current_phase() == "venting"
+    for _ in 0..300 {
+      perform(["ADVANCE 1"])
+      expect panel().gauges.load <= 95
+    }
+  })
+}
+
+test "a warm liquid's door opens within 30 seconds of the 88 that a plain abort took" {
+  with_server(() => {
+    load("x liquid 3")
+    perform(["START liquid_121", "ADVANCE 60", "ABORT now", "ADVANCE 118"])
+    expect send("porter", "OPEN dirty") == "OK"
+  })
+}
+
 test "when both kinds of abort race the clock, the cycle fails once and isn't dried again" {
   with_server(() => {
     start_tray()
