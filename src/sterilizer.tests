@@ -353,6 +353,62 @@ test "a hot liquid keeps its pressure as it cools, and can't boil once it's vent
   expect not machine.is_running()
 }
 
+// A heavier liquid heats more slowly, and the sessions in commands.tests cover every weight.
+type LightKilograms = Int where 1 <= it <= 10
+
+test "a liquid that ABORT now vents never reads above 95 °C, whatever the faults before or after" (
+  kg: LightKilograms,
+  before: Conditions,
+  afterwards: Conditions,
+) {
+  var machine = loaded(Load { ..saline, kg })
+  machine.set_all(before)
+  machine.set(:steam_pressure(each(before.steam_pressure, 600)))  // A weak supply heats nothing.
+  _ = machine.start(:liquid_121)
+  while machine.is_running() and machine.reading().load < 90 {
+    var aborted = copy machine
+    aborted.set_all(afterwards)
+    aborted.abort(:now)
+    for _ in 0..40 {
+      aborted.run_one_second()
+      expect aborted.reading().load <= 95
+    }
+
+    machine.run_one_second()
+  }
+}
+
+// How long after an abort the dirty door unlocks, and then stays so for 2 minutes.
+fn wait_after(take machine: Sterilizer, kind: AbortKind) -> Int {
+  machine.abort(kind)
+  var seconds = 0, last_locked = 0
+  while seconds < last_locked + 120 {
+    machine.run_one_second()
+    seconds += 1
+    if machine.door_lock(:dirty) is not none { last_locked = seconds }
+  }
+
+  last_locked + 1
+}
+
+test "a liquid's door unlocks for good at most 30 seconds later after ABORT now than after ABORT" (
+  kg: loads.Kilograms,
+) {
+  var machine = loaded(Load { ..saline, kg })
+  _ = machine.start(:liquid_121)
+
+  // This tries each 5 °C that the liquid passes through, on its way up and down.
+  var tried: Celsius = 0
+  while machine.is_running() {
+    if (machine.reading().load - tried).abs() >= 5 {
+      tried = machine.reading().load
+      expect wait_after(machine, :now) <= wait_after(machine, :plain) + 30
+    }
+
+    machine.run_one_second()
+  }
+}
+
 test "a fault that's there from the start fails the cycle for its own reason" {
   faults: List<(Setting, programs.Reason)> = [
     (:leak(5), :trapped_air),
