@@ -1,7 +1,6 @@
 # Notes
 
 ## Open questions about the spec
-- Should `ABORT now` vent a hot liquid? Its ticket says that the phase becomes `venting` at once, with no exception, but that would break rule 7. The rule is kept: if the liquid's probe reads 90 °C or more, `ABORT now` does just what `ABORT` does. It replies `OK`, and the liquid is cooled first.
 - Should a leak test be refused in a chamber that's still full of steam? `ABORT now` can leave it so, and the steam then condenses during the test and hides a leak of up to about 0.3 kPa a minute. One second with a door open clears it, so this takes a client that unloads within one simulated second, as at `--speed 0`. The test is allowed for now, since no ticket gives such a refusal.
 
 ## Rules that must always hold
@@ -28,7 +27,7 @@ A test is a cycle of `leak_test` or `bowie_dick`. A load's cycle is one of any o
 - Opening a door that's open, closing one that's shut and a plain `ABORT` of a cycle that has failed but is still winding down all succeed, and change nothing.
 - An abort fails a cycle until it's done, even after a complete hold. A leak test that's aborted as it vents keeps its `rise`.
 - `ABORT now` vents a liquid at once if the liquid's own probe reads below 90 °C, however hot the chamber is. If it's too hot for that, the request isn't remembered: cooling ends as usual, once all three probes are below 90 °C.
-- `ABORT now` leaves steam in the chamber, which goes on warming a liquid as it's vented, to about 95 °C at most. The 80 °C limit is checked as a door opens, and the liquid can gain a few tenths of a degree in the next second.
+- A liquid that `ABORT now` vents can go on warming for a few seconds, but never reads above 95 °C, whatever faults are set. With none set, its door unlocks for good at most 30 seconds later than after a plain `ABORT`.
 - A test that has already failed keeps its reason if it's then aborted in either way, and so still puts the machine out of service.
 - A leak test is judged only at the end of `settling` and of `measuring`, however high the pressure gets before then.
 - A recall's span leaves out both tests, so it can be complete after the record of `since` has expired. Failed and aborted tests don't move `since`.

@@ -17,6 +17,8 @@ const pump_rate = 0.03
 const steam_rate = 0.04
 const air_rate = 0.3
 
+const purge_rate = 0.3  // The share of the steam that air drives out while the chamber is vented.
+
 // The share of the steam that condenses on the walls.
 const wall_rate = 0.002
 const cooled_wall_rate = 0.03
@@ -100,13 +102,23 @@ fn Chamber.flow(edit self, valves: Valves, load: Load?) {
       @steam += amount * (1.0 - air_share)
     }
     :cool(target) => @air += inflow(air_rate, F64(target), pressure, target)
-    :vent => @exchange_with_room(air_rate, load)
+    :vent => {
+      @exchange_with_room(air_rate, load)
+      @purge()
+    }
     :shut => {}
     :open_door => {
       @air = atmosphere
       @steam = 0.0
     }
   }
+}
+
+// Filtered air takes the place of steam, which would otherwise stay and go on heating the load.
+fn Chamber.purge(edit self) {
+  amount = purge_rate * @steam
+  @steam -= amount
+  @air += amount
 }
 
 // What a regulator lets in from a source. It stops at its target, and nothing flows back.

@@ -2,7 +2,6 @@
 // the right function, that the physics stays sane, and that every cycle ends.
 import ./conditions { Setting }
 import ./cycles { AbortKind }
-import ./gauges { Celsius }
 import ./loads { Kilograms, LoadKind }
 import ./programs { Program }
 import ./records { Recall, RecalledLoad, Record }
@@ -32,7 +31,6 @@ type Inspector {
   open_doors: Set<Door> = Set(),
   load: Load? = none,
   is_clean: Bool = false,
-  has_skipped_cooling: Bool = false,  // Whether `ABORT now` has vented the liquid that's inside.
   owed: Set<Program> = Set(),
   seconds: Int = 0,
   entries: List<Entry> = [],
@@ -62,7 +60,6 @@ fn Inspector.perform(edit self, action: Action) {
     :unload => if @is_accepted(:unload) {
       expect @open_doors.has(if @is_clean { :clean } else { :dirty })
       @load = none
-      @has_skipped_cooling = false
     }
     :start(program) => {
       reply = run(edit @state, :start(program)) catch _ { return }
@@ -117,7 +114,6 @@ fn Inspector.abort(edit self, kind: AbortKind) {
     or (kind is :now and not (is_liquid and before.gauges.load >= 90))
   wind_down: Phase = if is_liquid { :cooling } else { :drying }
   expect status_of(@state).phase == if should_vent { :venting } else { wind_down }
-  if is_liquid and should_vent and before.phase != :venting { @has_skipped_cooling = true }
 }
 
 fn Inspector.wait_a_second(edit self) {
@@ -130,14 +126,8 @@ fn Inspector.wait_a_second(edit self) {
   if not @open_doors.is_empty() { expect reading.pressure == 101.3 }
   if @load?.kind == :liquid {
     expect reading.pressure > 85
-
-    // Steam that wasn't cooled goes on warming it, even for the first second with a door open.
-    warming: Celsius = if @has_skipped_cooling { 0.5 } else { 0 }
-    if @state.machine.cycle?.valves() == :vent {
-      expect reading.load - warming < reading.saturation - 5
-    }
-
-    if not @open_doors.is_empty() { expect reading.load - warming <= 80 }
+    if @state.machine.cycle?.valves() == :vent { expect reading.load < reading.saturation - 5 }
+    if not @open_doors.is_empty() { expect reading.load <= 80 }
   }
 
   if was_running and not @state.machine.is_running() {
@@ -266,7 +256,7 @@ test "a door that opens just after an early abort is safe" {
   inspector.perform(:load_and_start(:liquid_121, 3))
   inspector.perform(:wait(9))
   inspector.perform(:abort(each(AbortKind.all)))
-  inspector.perform(:wait(10))
+  inspector.perform(:finish_cycle)
   inspector.perform(:open(:dirty))
   expect inspector.open_doors.has(:dirty)
   inspector.perform(:wait(60))
@@ -306,8 +296,7 @@ test "a liquid of any weight doesn't boil if it's vented at the last second belo
   inspector.empty_the_chamber()
 }
 
-// This came closest to boiling, of a search over weights and supplies.
-test "a liquid that's loaded into a chamber full of steam and then vented stays below 95 °C" {
+test "a liquid that's loaded straight after ABORT now and then vented stays below 95 °C" {
   var inspector = Inspector {}
   actions: List<Action> = [
     :load_and_start(:solid_134, 1),
@@ -330,21 +319,20 @@ test "a liquid that's loaded into a chamber full of steam and then vented stays 
     peak = max(peak, inspector.state.machine.reading().load)
   }
 
-  expect peak == 94.88
+  expect peak == 90.34
 }
 
-test "a liquid that's still warming as its door opens does so for only one more second" {
+test "a liquid that ABORT now has vented is already cooling when its door opens" {
   var inspector = Inspector {}
   actions: List<Action> = [
     :load_and_start(:liquid_121, 2),
     :wait(40),
     :abort(:now),
-    :wait(11),
+    :finish_cycle,
     :open(:dirty),
-    :wait(1),
   ]
   for action in actions { inspector.perform(action) }
-  expect inspector.open_doors.has(:dirty) and inspector.state.machine.reading().load == 80.26
+  opened_at = inspector.state.machine.reading().load
   inspector.wait_a_second()
-  expect inspector.state.machine.reading().load < 80.26
+  expect inspector.open_doors.has(:dirty) and inspector.state.machine.reading().load < opened_at
 }

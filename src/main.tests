@@ -541,7 +541,7 @@ test "after ABORT now in the hold, the dirty door opens once the pressure is out
     expect_aborted(record, 500, :holding)
     expect record.failure is some(failure) and status.contains(json.encode(failure.gauges))
     expect record.hold?.seconds == 62
-    expect last_steps(record, 3) == "holding 438, venting 500, done 514"
+    expect last_steps(record, 3) == "holding 438, venting 500, done 515"
     expect send("porter", "OPEN dirty") == "OK"
   })
 }
@@ -595,7 +595,7 @@ test "ABORT now cuts short the drying after a plain abort" {
 
     perform(["ADVANCE 30"])
     expect_aborted(record_of(1), 500, :holding)
-    expect last_steps(record_of(1), 3) == "drying 500, venting 520, done 531"
+    expect last_steps(record_of(1), 3) == "drying 500, venting 520, done 532"
   })
 }
 
