@@ -7,7 +7,7 @@
 1. The clean door opens only after a load's cycle has passed, and only on the load that went through it. A test never unlocks it.
 2. The two doors are never open together.
 3. Any cycle but a leak test passes only after all of its pulses and then an unbroken hold, with every probe in range and the steam saturated for all of it.
-4. No door opens under pressure or vacuum, or while a liquid load is too hot.
+4. No door opens under pressure or vacuum, while a liquid load is too hot, or while the chamber reads above 80 °C.
 5. A door stays shut for the whole of a cycle.
 6. A cycle that has failed stays failed, and its record gives the first reason.
 7. A liquid isn't vented while it's hot enough to boil, or left under vacuum.
@@ -27,6 +27,7 @@ A test is a cycle of `leak_test` or `bowie_dick`. A load's cycle is one of any o
 - Opening a door that's open, closing one that's shut and a plain `ABORT` of a cycle that has failed but is still winding down all succeed, and change nothing.
 - An abort fails a cycle until it's done, even after a complete hold. A leak test that's aborted as it vents keeps its `rise`.
 - `ABORT now` vents a liquid at once if the liquid's own probe reads below 90 °C, however hot the chamber is. If it's too hot for that, the request isn't remembered: cooling ends as usual, once all three probes are below 90 °C.
+- With no fault set, a solid's dirty door opens 30 seconds after `ABORT now`, whenever in the cycle it was sent.
 - A liquid that `ABORT now` vents can go on warming for a few seconds, but never reads above 95 °C, whatever faults are set. With none set, its door unlocks for good at most 30 seconds later than after a plain `ABORT`.
 - A test that has already failed keeps its reason if it's then aborted in either way, and so still puts the machine out of service.
 - A leak test is judged only at the end of `settling` and of `measuring`, however high the pressure gets before then.

@@ -6,6 +6,7 @@ pub type Refusal =
   | under_pressure  // or under vacuum
   | running
   | liquid_too_hot
+  | chamber_too_hot
   | not_passed          // No load has passed since the dirty door was last open.
   | passed_load_inside  // All that can be done with it is to take it out on the clean side.
   | doors_closed

@@ -10,6 +10,7 @@ import ./service { Service }
 
 const door_pressure_tolerance: Kpa = 2
 const max_liquid_temperature: Celsius = 80
+const max_chamber_temperature: Celsius = 80
 
 pub type Door = dirty | clean
 
@@ -199,6 +200,7 @@ pub fn Sterilizer.door_lock(self, door: Door) -> Refusal? {
 
   if @is_running() { return :running }
   if @load?.kind == :liquid and reading.load > max_liquid_temperature { return :liquid_too_hot }
+  if reading.chamber > max_chamber_temperature { return :chamber_too_hot }
   match door {
     :clean => if @is_clean() { none } else { :not_passed }
     :dirty => if @holds_passed_load() { :passed_load_inside } else { none }

@@ -206,6 +206,33 @@ test "no door opens during a cycle" {
   expect machine.open(door) fails :under_pressure
 }
 
+// Superheated steam that's already at the room's pressure is the hottest that venting leaves it.
+test "a hot chamber locks both doors, and is the refusal just after a hot liquid" {
+  cases: List<(Load, Program, Refusal)> = [
+    (Load { ..gowns, kind: :instruments, kg: 100 }, :solid_121, :chamber_too_hot),
+    (saline, :liquid_121, :liquid_too_hot),
+  ]
+  (load, program, refusal) = each(cases)
+  var machine = loaded(load)
+  machine.set(:superheat(100))
+  _ = machine.start(program)
+  while machine.reading().load <= 80 { machine.run_one_second() }
+  while machine.reading().pressure < 110 { machine.run_one_second() }
+  machine.set(:steam_pressure(0))
+  while machine.reading().pressure > 103 { machine.run_one_second() }
+  machine.abort(:now)
+  expect machine.open(:dirty) fails :running
+
+  machine.run_until(:done)
+  expect machine.reading().chamber > 80
+  while machine.reading().chamber > 80 {
+    for door in Door.all { expect machine.door_lock(door) == refusal }
+    machine.run_one_second()
+  }
+
+  if load.kind is not :liquid { expect machine.open(:dirty) succeeds }
+}
+
 test "a solid's dirty door opens 30 seconds after ABORT now, at any second of its cycle" {
   solids: List<(Load, Program)> = [
     (Load { ..gowns, kind: :instruments, kg: 1 }, :solid_134),
