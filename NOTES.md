@@ -1,7 +1,7 @@
 # Notes
 
 ## Open questions about the spec
-- Should a leak test be refused in a chamber that's still full of steam? `ABORT now` can leave it so, and the steam then condenses during the test and hides a leak of up to about 0.3 kPa a minute. One second with a door open clears it, so this takes a client that unloads within one simulated second, as at `--speed 0`. The test is allowed for now, since no ticket gives such a refusal.
+None.
 
 ## Rules that must always hold
 1. The clean door opens only after a load's cycle has passed, and only on the load that went through it. A test never unlocks it.
@@ -17,6 +17,7 @@
 11. A recall that says it's complete leaves out no passed load in its span.
 12. A cycle that's stopped by `ABORT now` never passes.
 13. Clients that never send `ABORT now` see nothing of it: no other command skips a wind-down.
+14. What ran before a leak test can't hide a leak from it.
 
 A test is a cycle of `leak_test` or `bowie_dick`. A load's cycle is one of any other program.
 
@@ -41,7 +42,7 @@ A test is a cycle of `leak_test` or `bowie_dick`. A load's cycle is one of any o
 - Drying takes 5 minutes. If it doesn't end at 10 kPa or less, the cycle fails with `no_vacuum`, since a leak has drawn unfiltered air over the load.
 - A liquid is in sealed bottles, so it may be above its boiling point during a cycle, and doesn't boil away. It's cooled under air pressure to below 90 °C, so its cycle ends a little before its door unlocks.
 - Steam that's lost before the hold leaves a vacuum as it condenses. A liquid's cycle then fails with `weak_steam` as soon as it's below 95 kPa, and air is let in.
-- The pressure is checked as a door opens. After a second with a door open, the chamber holds only the room's air.
+- Venting drives out the steam with filtered air. Once a cycle is done, the chamber holds only the room's air, at the room's pressure, so a leak test gives the same `rise` as on a new server. The `chamber` probe lags, and can keep the doors locked for a few seconds more.
 - Conditions stay as they were set from one cycle to the next. A value may have two decimal places, or one for `steam_pressure`.
 - The latest 10,000 records are kept. A label may have 200 bytes of UTF-8, and a line 1,024 bytes.
 - A connection is closed after 2 hours of silence, or if a line takes over 30 seconds to arrive. A cycle goes on without its client.

@@ -36,7 +36,7 @@ pub type Valves =
   | cool(air_up_to: Kpa)  // Compressed air takes the place of the steam that condenses.
   | vent
   | shut
-  | open_door  // The room's air takes the place of whatever was there.
+  | room_air  // It takes the place of whatever was there, through a door or the vent.
 
 pub type Chamber {
   pub readonly conditions: Conditions = Conditions {},
@@ -62,7 +62,7 @@ pub fn Chamber.new() -> Chamber { Chamber {} }
 
 pub fn Chamber.read(self) -> Reading {
   Reading {
-    pressure: Kpa.from_float(@pressure(), :half_even) else panic("the pressure is finite"),
+    pressure: to_kpa(@pressure()),
     saturation: to_celsius(boiling_point(@pressure())),
     chamber: to_celsius(@chamber_probe),
     drain: to_celsius(@drain_probe),
@@ -105,13 +105,18 @@ fn Chamber.flow(edit self, valves: Valves, load: Load?) {
     :vent => {
       @exchange_with_room(air_rate, load)
       @purge()
+
+      // With no pressure left to hold it back, the air blows right through.
+      if gauges.is_room_pressure(to_kpa(@pressure())) { @air_out() }
     }
     :shut => {}
-    :open_door => {
-      @air = atmosphere
-      @steam = 0.0
-    }
+    :room_air => @air_out()
   }
+}
+
+fn Chamber.air_out(edit self) {
+  @air = atmosphere
+  @steam = 0.0
 }
 
 // Filtered air takes the place of steam, which would otherwise stay and go on heating the load.
@@ -184,6 +189,10 @@ fn boiling_point(pressure: F64) -> F64 {
   n10 = 650.17534844798
   kelvins = (n10 + d - ((n10 + d).powi(2) - 4.0 * (n9 + n10 * d)).sqrt()) / 2.0
   kelvins - 273.15
+}
+
+fn to_kpa(pressure: F64) -> Kpa {
+  Kpa.from_float(pressure, :half_even) else panic("the pressure is finite")
 }
 
 fn to_celsius(degrees: F64) -> Celsius {

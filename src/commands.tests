@@ -319,7 +319,7 @@ test "a liquid that's loaded straight after ABORT now and then vented stays belo
     peak = max(peak, inspector.state.machine.reading().load)
   }
 
-  expect peak == 90.34
+  expect peak == 90.36
 }
 
 test "a liquid that ABORT now has vented is already cooling when its door opens" {

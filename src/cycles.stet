@@ -485,11 +485,7 @@ fn Cycle.decide(self, reading: Reading) -> Decision {
     :settling =>
       @judge_leak(leak_settling_time, reading.pressure <= max_settled_pressure, :measuring)
     :measuring => @judge_leak(leak_measuring_time, @rise_to(reading) <= max_rise, :venting)
-    :venting => if (reading.pressure - gauges.atmosphere).abs() <= pressure_tolerance {
-      :enter(:done)
-    } else {
-      :stay
-    }
+    :venting => if gauges.is_room_pressure(reading.pressure) { :enter(:done) } else { :stay }
     :done => :stay
   }
 }

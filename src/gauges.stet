@@ -6,6 +6,9 @@ pub type Kpa = Decimal(1)  // Every pressure is absolute.
 
 pub const atmosphere: Kpa = 101.3
 
+// Whether venting is over.
+pub fn is_room_pressure(pressure: Kpa) -> Bool { (pressure - atmosphere).abs() <= 1 }
+
 pub data Reading {
   pressure: Kpa,
   saturation: Celsius,  // How hot pure, saturated steam would be at this pressure.

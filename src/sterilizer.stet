@@ -288,18 +288,23 @@ pub fn Sterilizer.run_one_second(edit self) {
       and after.valves_used == before.valves_used + [before.valves()]
   }
 
-  // The chamber does what its cycle says, and is vented or open whenever none is running.
+  // The chamber does what its cycle says, and has the room's air whenever none is running.
   claim Chamber.run_one_second.calls.size == 1
   claim before Chamber.run_one_second(_, valves, load) {
     load == old @load
       and if old @cycle is some(cycle) and cycle.is_running() {
         valves == cycle.valves()
       } else {
-        if old @open_door is none { valves is :vent } else { valves is :open_door }
+        valves is :room_air
       }
   }
 
-  valves: Valves = if @open_door is none { @cycle?.valves() else :vent } else { :open_door }
+  valves: Valves = if @cycle is some(cycle) and cycle.is_running() {
+    cycle.valves()
+  } else {
+    :room_air
+  }
+
   @chamber.run_one_second(valves, @load)
   if edit @cycle is some(cycle) and cycle.is_running() {
     cycle.observe(@chamber.read())

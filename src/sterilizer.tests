@@ -678,6 +678,14 @@ test "a leak test passes the trade's limit of 0.13 kPa a minute, and fails any l
   expect reason_of(machine.run_cycle(:leak_test)) is some(:leak | :no_vacuum)
 }
 
+// A fraction of a kPa at the start is enough to change how these round.
+test "a leak test that's repeated at once gives the same rise" {
+  var machine = Sterilizer()
+  machine.set(:leak(each(0.15, 0.18, 0.66)))
+  first = machine.run_cycle(:leak_test)
+  expect first.rise is not none and machine.run_cycle(:leak_test).rise == first.rise
+}
+
 type SmallLeak = conditions.Amount where 0 <= it <= 1  // Any larger one fails before it's measured.
 
 test "a leak test gives just what it does on a new machine, whatever ran before it" (
