@@ -733,3 +733,42 @@ test "a liquid's plain abort neither hides a small leak nor makes one up" {
     expect record_of(2).failure?.reason == reason and record_of(2).rise == rise
   })
 }
+
+// ## A leak in drying
+
+// Runs a cycle that dries from second 618, with a large leak from one second to another.
+fn run_with_leak(from: Int, to: Int) {
+  load("x textiles 10")
+  perform(["START solid_134", "ADVANCE {from}", "SET leak 1000", "ADVANCE {to - from}"])
+  perform(["SET leak 0", "ADVANCE 600"])
+}
+
+test "a leak in drying fails the cycle even if it stops, and the load is still dried in full" {
+  leaks: List<(Int, Int, Int, Kpa)> = [
+    (700, 730, 768, 28.8),
+    (618, 768, 768, 85.7),
+    (800, 801, 801, 19.3),
+  ]
+  (from, to, second, pressure) = each(leaks)
+  with_server(() => {
+    run_with_leak(from, to)
+    record = record_of(1)
+    expect record.outcome == :failed
+    expect record.failure is some(failure)
+      and failure.reason == :no_vacuum
+      and failure.second == second
+      and failure.phase == :drying
+      and failure.gauges.pressure == pressure
+    expect last_steps(record, 3).starts_with("drying 618, venting 918, done ")
+    expect send("nurse", "OPEN clean") == "ERR not_passed"
+    expect send("porter", "OPEN dirty") == "OK"
+  })
+}
+
+test "a small leak from start to end still passes" {
+  with_server(() => {
+    perform(["SET leak 1"])
+    run_load("x textiles 10", "solid_134")
+    expect record_of(1).outcome == :passed
+  })
+}
