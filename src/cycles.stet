@@ -144,15 +144,17 @@ pub type Cycle {
       or (@rise is some(rise) and rise <= 1.3)
   }
 
-  // **Any load but a liquid passes only if it's at 10 kPa or less 5 minutes after its hold.**
+  // **Any load but a liquid passes only after 5 minutes of drying, with every reading from the
+  // 150th second on at 10 kPa or less.**
   claim if @load?.kind != :liquid and @failure is none and @hold is some(hold) {
-    dry_at = hold.start + full_hold(@program) + 5 * 60
-    if is_venting(self) {
-      dry_at <= @elapsed and @readings[dry_at - 1].pressure <= 10
-    } else {
-      @progress.phase is :holding
-        or (@progress.phase_start + 5 * 60 == dry_at and @elapsed < dry_at)
-    }
+    start = hold.start + full_hold(@program)
+    end = start + 5 * 60
+    (every second in start + 150..=min(end, @elapsed) { @readings[second - 1].pressure <= 10 })
+      and if is_venting(self) {
+        end <= @elapsed
+      } else {
+        @progress.phase is :holding or (@progress.phase_start == start and @elapsed < end)
+      }
   }
 
   // **A leak test's rise is over 10 full minutes shut,** which began once it had settled.
@@ -380,6 +382,21 @@ pub fn Cycle.observe(edit self, reading: Reading) {
     } else {
       @failure?.second == @elapsed and @failure?.phase == :holding and @hold == old @hold
     }
+  }
+
+  // Drying takes 5 minutes, whatever it shows. **From its 150th second, the first reading above
+  // 10 kPa fails the cycle,** and nothing else in it does.
+  claim if old @phase() is :drying {
+    seconds = @elapsed - old @progress.phase_start
+    failure = Failure { reason: :no_vacuum, second: @elapsed, phase: :drying, gauges: reading }
+    @phase() == (if seconds < 5 * 60 { Phase.drying } else { Phase.venting })
+      and if old @failure is none {
+        if seconds >= 150 and reading.pressure > 10 {
+          @failure == failure
+        } else {
+          @failure is none
+        }
+      }
   }
 
   spec valves = @valves()
