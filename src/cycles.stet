@@ -14,6 +14,7 @@ const settling_time = 15  // The bare probes need this long to catch up with the
 const solid_equalizing_limit = 600
 const liquid_equalizing_limit = 3600
 const drying_time = 300
+const drying_vacuum_time = 150  // From this second of drying on, the vacuum has to hold.
 const leak_pumping_limit = 300
 const leak_settling_time = 300
 const leak_measuring_time = 600
@@ -402,7 +403,7 @@ pub fn Cycle.observe(edit self, reading: Reading) {
   spec valves = @valves()
   decision = @decide(reading)
   rise = if @phase() is :measuring and decision is not :stay { @rise_to(reading) } else { @rise }
-  wind_down = @wind_down_phase()
+  wind_down: Phase = if @is_drying_over() { :venting } else { @wind_down_phase() }
   if @phase() is :equalizing | :holding and not has_reached(reading, @program.pressure) {
     @pressure_lost_at = @elapsed + 1
   }
@@ -547,10 +548,13 @@ fn Cycle.blame(self, suspect: Reason, reading: Reading) -> Reason {
 fn Cycle.decide_while_drying(self, reading: Reading) -> Decision {
   proved require @program is not :leak_test
 
-  if @seconds_in_phase() < drying_time { return :stay }
-  has_vacuum = reading.pressure <= @program.pulses().trough
-  if has_vacuum or @failure is not none { :enter(:venting) } else { :give_up(:no_vacuum) }
+  needs_vacuum = @failure is none and @seconds_in_phase() >= drying_vacuum_time
+  if needs_vacuum and reading.pressure > @program.pulses().trough { return :give_up(:no_vacuum) }
+  if @is_drying_over() { :enter(:venting) } else { :stay }
 }
+
+// Whether the second that's being decided is the last of drying.
+fn Cycle.is_drying_over(self) -> Bool { @phase() is :drying and @seconds_in_phase() >= drying_time }
 
 // A shut phase always runs for its full time, and only its last reading counts.
 fn Cycle.judge_leak(self, seconds: Int, is_tight: Bool, next: Phase) -> Decision {

@@ -203,17 +203,27 @@ test "a liquid has an hour to come into range" {
   expect cycle.reason() == :cold_load
 }
 
-test "drying takes 5 minutes, and has to end at 10 kPa or less" {
+test "drying takes 5 minutes, and has to stay at 10 kPa or less from its 150th second" {
   pressure = each(Kpa(10), Kpa(10.1))
-  var cycle = started(each(Program.solid_134, Program.solid_121))
+  second = each(1, 149, 150, 151, 299, 300)
+  var cycle = started(each(Program.solid_134, Program.solid_121, Program.bowie_dick))
   cycle.hurry_to(:drying)
-  cycle.feed(299, at(pressure))
-  expect cycle.phase() == :drying and cycle.valves() == :pump and cycle.reason() is none
-  cycle.observe(at(pressure))
-  if pressure == 10 {
-    expect cycle.phase() == :venting and cycle.reason() is none
+  start = cycle.elapsed
+  for now in 1..=300 {
+    expect cycle.phase() == :drying and cycle.valves() == :pump
+    cycle.observe(at(if now == second { pressure } else { 10 }))
+  }
+
+  expect cycle.phase() == :venting
+  if pressure == 10 or second < 150 {
+    expect cycle.failure is none
   } else {
-    expect cycle.reason() == :no_vacuum
+    expect cycle.failure == Failure {
+      reason: :no_vacuum,
+      second: start + second,
+      phase: :drying,
+      gauges: at(pressure),
+    }
   }
 }
 
