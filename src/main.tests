@@ -772,3 +772,16 @@ test "a small leak from start to end still passes" {
     expect record_of(1).outcome == :passed
   })
 }
+
+// ## Reruns
+
+test "a load that has stood for a day after airy steam runs as a new one does" {
+  with_server(() => {
+    load("x textiles 50")
+    perform(["SET steam_air 100", "START solid_134", "ADVANCE 500", "ABORT now"])
+    perform(["SET steam_air 0", "ADVANCE 600", "OPEN dirty", "ADVANCE 86400", "CLOSE dirty"])
+    perform(["START solid_134", "ADVANCE 3000"])
+    expect record_of(2).failure?.reason is none and record_of(2).outcome == :passed
+    expect record_of(2).hold?.start == 652
+  })
+}
