@@ -53,9 +53,9 @@ pub spec fn has_same_contents(a: Chamber, b: Chamber) -> Bool {
   identical(Chamber { ..a, conditions: b.conditions }, b)
 }
 
-// Whether it holds the room's air and nothing else, as a new one does.
+// Whether it and its load hold the room's air and nothing else, as new ones do.
 pub spec fn is_aired(chamber: Chamber) -> Bool {
-  chamber.air == atmosphere and chamber.steam == 0.0
+  chamber.air == atmosphere and chamber.steam == 0.0 and chamber.air_in_load == atmosphere
 }
 
 pub fn Chamber.new() -> Chamber { Chamber {} }

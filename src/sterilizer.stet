@@ -60,7 +60,8 @@ pub type Sterilizer {
   }
 
   // **No cycle leaves anything in the chamber for the next,** however soon that starts. Steam
-  // would condense in a leak test, and hide a leak.
+  // would condense in a leak test and hide a leak, and air that's forced into a load would keep
+  // it cold.
   claim if @cycle is none or @cycle?.phase() == :done { chamber.is_aired(@chamber) }
 
   // Only `start` uses up a number, and no number is used twice.

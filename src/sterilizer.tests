@@ -557,6 +557,20 @@ test "an ordinary load passes whatever the machine ran before it" (earlier: Earl
   expect reason_of(machine.run_cycle(program)) is none
 }
 
+test "a failed load that has stood for a day runs just as a new one does" (
+  earlier: EarlierCycle,
+  is_door_open: Bool,
+) {
+  var used = after(earlier)
+  if earlier.program.is_test or used.is_clean() { return }
+  load = used.load else panic("a load's cycle has one")
+  var new = loaded(load)
+  if is_door_open { used.open(:dirty) }
+  used.run_for(86_400)
+  used.close(:dirty)
+  expect used.run_cycle(earlier.program).steps() == new.run_cycle(earlier.program).steps()
+}
+
 type Upset = supply(conditions.SupplyPressure) | leak(conditions.Leak) | repair
 type Pause = Int where 1 <= it <= 30
 
