@@ -23,7 +23,7 @@ None.
 A test is a cycle of `leak_test` or `bowie_dick`. A load's cycle is one of any other program.
 
 ## Other rules
-- A failed load may be run again without being taken out. A passed one may not.
+- A failed load may be run again without being taken out. It keeps only its heat, so once it has cooled it runs just as a new one does. A passed one may not be run again.
 - A test pack stays used for as long as it's inside, even if the dirty door is opened. Each `LOAD` puts in a new pack, whatever its label.
 - After its load is out, the clean door can be opened again until the dirty door has been, or a leak test has started. Opening the dirty door also clears `cycle` and `phase` from the status.
 - Opening a door that's open, closing one that's shut and a plain `ABORT` of a cycle that has failed but is still winding down all succeed, and change nothing.

@@ -72,11 +72,8 @@ pub fn Chamber.read(self) -> Reading {
 
 pub fn Chamber.set(edit self, setting: Setting) { @conditions.apply(setting) }
 
-// A load takes its heat and its air with it when it goes, and a new one comes from the room.
-pub fn Chamber.change_load(edit self) {
-  @load_probe = room_temperature
-  @air_in_load = atmosphere
-}
+// A load takes its heat with it when it goes, and a new one comes from the room.
+pub fn Chamber.change_load(edit self) { @load_probe = room_temperature }
 
 pub fn Chamber.run_one_second(edit self, valves: Valves, load: Load?) {
   @condense_on_walls(if valves is :cool(_) { cooled_wall_rate } else { wall_rate })
@@ -117,6 +114,7 @@ fn Chamber.flow(edit self, valves: Valves, load: Load?) {
 fn Chamber.air_out(edit self) {
   @air = atmosphere
   @steam = 0.0
+  @air_in_load = atmosphere
 }
 
 // Filtered air takes the place of steam, which would otherwise stay and go on heating the load.
