@@ -40,10 +40,10 @@ A test is a cycle of `leak_test` or `bowie_dick`. A load's cycle is one of any o
 - Bad steam fails a cycle from 15 seconds after it reaches its pressure, or from the start of the hold if that's sooner.
 - Once the pressure has been reached, `weak_steam` is given in place of `trapped_air`, `superheated` or `cold_load` if it has been more than 1 kPa too low in the last 15 seconds. The probes lag behind a change, whether a leak or the supply caused it.
 - If one reading in the hold has several faults, the reason is the first of `too_cold`, `too_hot`, `trapped_air` and `superheated`.
-- Drying takes exactly 5 minutes, even if it fails the cycle at its last second.
+- A failure in drying doesn't change when it ends, even at its last second. Only `ABORT now` does.
 - A liquid is in sealed bottles, so it may be above its boiling point during a cycle, and doesn't boil away. It's cooled under air pressure to below 90 °C, so its cycle ends a little before its door unlocks.
 - Steam that's lost before the hold leaves a vacuum as it condenses. A liquid's cycle then fails with `weak_steam` as soon as it's below 95 kPa, and air is let in.
-- Venting drives out the steam with filtered air. Once a cycle is done, the chamber holds only the room's air, at the room's pressure, so a leak test gives the same `rise` as on a new server. The `chamber` probe lags, and can keep the doors locked for a few seconds more.
+- Once a cycle is done, the chamber holds only the room's air, at the room's pressure, so a leak test gives the same `rise` as on a new server. The `chamber` probe lags, and can keep the doors locked for a few seconds more.
 - Conditions stay as they were set from one cycle to the next. A value may have two decimal places, or one for `steam_pressure`.
 - The latest 10,000 records are kept. A label may have 200 bytes of UTF-8, and a line 1,024 bytes.
 - A connection is closed after 2 hours of silence, or if a line takes over 30 seconds to arrive. A cycle goes on without its client.
