@@ -1,8 +1,8 @@
 // These tests run the real main on a simulated network and clock.
 import json
 import tasks
-import server/scenarios { checkpoint, send_sigterm, wait, write_bytes }
-import ./cycles { Phase }
+import server/scenarios { checkpoint, run_command, send_sigterm, wait, write_bytes }
+import ./cycles { Hold, Phase }
 import ./gauges { Kpa, Reading }
 import ./programs { Reason }
 import ./records { Record }
@@ -266,6 +266,61 @@ test "a connection is closed after 2 hours of silence" {
     expect not write_bytes("client", "", 1s).is_closed()
     wait(2m)
     expect write_bytes("client", "", 1s).is_closed()
+  })
+}
+
+test "a line may end with CR LF, and an empty one closes the connection" {
+  with_server(() => {
+    expect write_bytes("client", "OPEN dirty\r\n", 1s).bytes() == "OK\n"
+    reply = write_bytes("client", "\r\nCLOSE dirty\r\n", 1s)
+    expect reply.bytes() == "ERR unknown_command\n" and reply.is_closed()
+    expect panel().dirty_door == "open"
+  })
+}
+
+test "a line that never ends isn't run, and its connection is closed after 30 seconds" {
+  with_server(() => {
+    expect send("client", "OPEN dirty") == "OK"
+    waiting = write_bytes("client", "CLOSE dirty", 29s)
+    expect waiting.bytes().is_empty() and not waiting.is_closed()
+    ended = write_bytes("client", "", 2s)
+    expect ended.bytes().is_empty() and ended.is_closed()
+    expect panel().dirty_door == "open"
+  })
+}
+
+test "a label is measured in bytes" {
+  with_server(() => {
+    label = "é".repeat(100)
+    perform(["OPEN dirty"])
+    expect send("porter", "LOAD {label}a textiles 5") == "ERR bad_argument"
+    expect send("porter", "LOAD {label} textiles 5") == "OK"
+    expect send("porter", "UNLOAD") == `OK {"label":"` + label + `","kind":"textiles","kg":5}`
+  })
+}
+
+test "a condition with too many decimal places is refused, and not rounded" {
+  with_server(() => {
+    expect send("tester", "SET steam_pressure 300.5") == "OK"
+    expect send("tester", "SET superheat 0.25") == "OK"
+    expect send("tester", "SET steam_pressure 300.55") == "ERR bad_argument"
+    expect send("tester", "SET superheat 0.125") == "ERR bad_argument"
+    expect send("tester", "STATUS")
+      .ends_with(`"steam_pressure":300.5,"steam_air":0.00,"superheat":0.25}}`)
+  })
+}
+
+test "the exit code is 2 for a bad option, and 1 for a port that's in use" {
+  starts: List<(Str, Int, Str)> = [
+    ("--listen 127.0.0.1:8091 --speed 10001", 2, "--speed"),
+    ("--speed 0", 2, "--listen"),
+    ("--listen 127.0.0.1:8090", 1, "in use"),
+  ]
+  (arguments, exit_code, why) = each(starts)
+  with_server(() => {
+    ended = run_command(arguments)
+    expect ended.exit_code == exit_code and ended.stdout == ""
+    expect ended.stderr.contains(why)
   })
 }
 
@@ -783,5 +838,51 @@ test "a load that has stood for a day after airy steam runs as a new one does" {
     perform(["START solid_134", "ADVANCE 3000"])
     expect record_of(2).failure?.reason is none and record_of(2).outcome == :passed
     expect record_of(2).hold?.start == 652
+  })
+}
+
+test "a pack that fails only in drying puts the machine out of service once it's done" {
+  with_server(() => {
+    load("x textiles 10")
+    perform(["START solid_134", "ADVANCE 1000", "OPEN clean", "UNLOAD", "CLOSE clean"])
+    load("p test_pack 7")
+    perform(["START bowie_dick", "ADVANCE 900", "SET leak 1000", "ADVANCE 1", "SET leak 0"])
+    expect current_phase() == "drying" and owed_tests() is none
+
+    perform(["ADVANCE 100"])
+    record = record_of(2)
+    expect record.outcome == :failed and record.hold?.seconds == 210
+    expect record.failure is some(failure)
+      and failure.reason == :no_vacuum
+      and failure.second == 901
+      and failure.gauges.pressure == 18.7
+    expect last_steps(record, 3) == "drying 642, venting 942, done 955"
+    expect owed_tests() == `["bowie_dick"]`
+    expect send("tracker", "RECALL 2") == `OK {"loads":[{"cycle":1,"label":"x"}],"complete":true}`
+  })
+}
+
+test "a good leak test that's aborted as it vents keeps its rise, but is still owed" {
+  with_server(() => {
+    perform(["SET leak 1", "START leak_test", "ADVANCE 1100", "SET leak 0"])
+    perform(["START leak_test", "ADVANCE 1010", "ABORT", "ADVANCE 30"])
+    expect_aborted(record_of(2), 1010, :venting)
+    expect record_of(2).rise == 0
+    expect owed_tests() == `["leak_test"]`
+    expect send("tracker", "RECALL 2") == "ERR not_a_failed_test"
+  })
+}
+
+test "a liquid is held and cooled, and its door unlocks a little after its cycle ends" {
+  with_server(() => {
+    load("x liquid 10")
+    perform(["START liquid_121", "ADVANCE 1900"])
+    record = record_of(1)
+    expect record.outcome == :passed
+    expect record.hold == Hold { start: 735, seconds: 900, coldest: 121, hottest: 122.51 }
+    expect last_steps(record, 3) == "cooling 1635, venting 1875, done 1889"
+    expect send("nurse", "OPEN clean") == "ERR liquid_too_hot"
+    perform(["ADVANCE 100"])
+    expect send("nurse", "OPEN clean") == "OK"
   })
 }
