@@ -12,7 +12,7 @@ import ./refusal { Refusal }
 // These are in seconds.
 const pulse_limit = 300  // For each half of a pulse.
 const heating_limit = 900
-const settling_time = 15  // The bare probes need this long to catch up with the steam.
+const probe_lag = 15  // The bare probes need this long to catch up with the steam.
 const solid_equalizing_limit = 600
 const liquid_equalizing_limit = 3600
 const drying_time = 300
@@ -24,6 +24,7 @@ const leak_measuring_time = 600
 const pressure_tolerance: Kpa = 1        // A pressure this close to its target has reached it.
 const venting_temperature: Celsius = 90  // Below this, a liquid won't boil at the room's pressure.
 const min_liquid_pressure: Kpa = 95      // The pump never takes a liquid this low.
+const max_drying_pressure: Kpa = 10
 
 // A leak test pumps down to the first of these, and may settle as high as the second.
 const leak_test_vacuum: Kpa = 7
@@ -219,31 +220,18 @@ pub fn Cycle.observe(edit self, reading: Reading) {
 
   spec valves = @valves()
   decision = @decide(reading)
-  rise = if @phase() is :measuring and decision is not :stay { @rise_to(reading) } else { @rise }
-  wind_down: Phase = if @is_drying_over() { :venting } else { @wind_down_phase() }
-  if @phase() is :equalizing | :holding and not has_reached(reading, @program.pressure) {
-    @pressure_lost_at = @elapsed + 1
-  }
 
-  @rise = rise
   @elapsed += 1
   @readings = proof_only(@readings + [reading])
   @valves_used = proof_only(@valves_used + [valves])
-  next: Phase = match decision {
-    :stay => @progress.phase
-    :enter(phase) => phase
-    :count_toward_hold => {
-      hold = extended(@hold, @elapsed, reading)
-      @hold = hold
-      if hold.seconds < @program.hold_seconds { :holding } else { wind_down }
-    }
-    :give_up(reason) => {
-      @failure = Failure { reason, second: @elapsed, phase: @progress.phase, gauges: reading }
-      wind_down
-    }
+  if decision.has_lost_pressure { @pressure_lost_at = @elapsed }
+  if decision.counts_toward_hold { @hold = extended(@hold, @elapsed, reading) }
+  if decision.rise is some(rise) { @rise = rise }
+  if decision.fault is some(reason) and @failure is none {
+    @failure = Failure { reason, second: @elapsed, phase: @progress.phase, gauges: reading }
   }
 
-  @progress.move_to(next, @elapsed, reading)
+  @progress.move_to(decision.next, @elapsed, reading)
 }
 
 pub fn Cycle.abort(edit self, reading: Reading, kind: AbortKind = :plain) {
@@ -292,10 +280,17 @@ fn extended(so_far: Hold?, second: Size, reading: Reading) -> Hold {
 
 // ## Deciding
 
-type Decision = stay | enter(Phase) | count_toward_hold | give_up(Reason)
+// All that one reading changes. `observe` only writes it down.
+type Decision {
+  next: Phase,
+  fault: Reason? = none,  // This fails the cycle, unless it has already failed.
+  has_lost_pressure: Bool = false,
+  counts_toward_hold: Bool = false,
+  rise: Kpa? = none,
+}
 
 fn Cycle.decide(self, reading: Reading) -> Decision {
-  if @has_liquid_in_vacuum(reading) { return :give_up(:weak_steam) }
+  if @has_liquid_in_vacuum(reading) { return @give_up(:weak_steam) }
 
   match @phase() {
     :pumping if @program is :leak_test =>
@@ -309,20 +304,25 @@ fn Cycle.decide(self, reading: Reading) -> Decision {
     }
     :heating =>
       @wait_for(has_reached(reading, @program.pressure), :equalizing, heating_limit, :weak_steam)
-    :equalizing => @decide_while_equalizing(reading)
-    :holding => if @program.hold_fault(reading) is some(reason) {
-      :give_up(if reason is :too_cold | :too_hot { reason } else { @blame(reason, reading) })
-    } else {
-      :count_toward_hold
-    }
+    :equalizing => @noting_pressure(@decide_while_equalizing(reading), reading)
+    :holding => @noting_pressure(@decide_while_holding(reading), reading)
     :drying => @decide_while_drying(reading)
-    :cooling => if reading.hottest() < venting_temperature { :enter(:venting) } else { :stay }
-    :settling =>
-      @judge_leak(leak_settling_time, reading.pressure <= max_settled_pressure, :measuring)
-    :measuring => @judge_leak(leak_measuring_time, @rise_to(reading) <= max_rise, :venting)
-    :venting => if gauges.is_room_pressure(reading.pressure) { :enter(:done) } else { :stay }
-    :done => :stay
+    :cooling => Decision {
+      next: if reading.hottest() < venting_temperature { :venting } else { :cooling },
+    }
+    :settling => @decide_while_settling(reading)
+    :measuring => @decide_while_measuring(reading)
+    :venting => Decision {
+      next: if gauges.is_room_pressure(reading.pressure) { :done } else { :venting },
+    }
+    :done => @stay()
   }
+}
+
+fn Cycle.stay(self) -> Decision { Decision { next: @phase() } }
+
+fn Cycle.give_up(self, reason: Reason) -> Decision {
+  Decision { next: @wind_down_phase(), fault: reason }
 }
 
 // Steam that condenses and isn't replaced pulls a vacuum. A hold breaks long before that.
@@ -333,50 +333,68 @@ fn Cycle.has_liquid_in_vacuum(self, reading: Reading) -> Bool {
 }
 
 fn Cycle.wait_for(self, is_ready: Bool, next: Phase, limit: Int, reason: Reason) -> Decision {
-  if is_ready {
-    :enter(next)
-  } else if @seconds_in_phase() >= limit {
-    :give_up(reason)
-  } else {
-    :stay
-  }
+  if is_ready { return Decision { next } }
+  if @seconds_in_phase() < limit { @stay() } else { @give_up(reason) }
+}
+
+fn Cycle.noting_pressure(self, decision: Decision, reading: Reading) -> Decision {
+  Decision { ..decision, has_lost_pressure: not has_reached(reading, @program.pressure) }
 }
 
 fn Cycle.decide_while_equalizing(self, reading: Reading) -> Decision {
   proved require @program is not :leak_test
 
-  if @program.hold_fault(reading) is none { return :count_toward_hold }
-  if @seconds_in_phase() < settling_time { return :stay }
-  if programs.steam_fault(reading) is some(reason) { return :give_up(@blame(reason, reading)) }
+  if @program.hold_fault(reading) is none {
+    return Decision { next: :holding, counts_toward_hold: true }
+  }
+
+  if @seconds_in_phase() < probe_lag { return @stay() }
+  if programs.steam_fault(reading) is some(reason) { return @give_up(@blame(reason, reading)) }
 
   limit = if @program.is_for_liquids { liquid_equalizing_limit } else { solid_equalizing_limit }
-  if @seconds_in_phase() < limit { return :stay }
-  :give_up(@blame(:cold_load, reading))
+  if @seconds_in_phase() < limit { @stay() } else { @give_up(@blame(:cold_load, reading)) }
+}
+
+fn Cycle.decide_while_holding(self, reading: Reading) -> Decision {
+  proved require @program is not :leak_test
+
+  if @program.hold_fault(reading) is some(reason) {
+    return @give_up(if reason is :too_cold | :too_hot { reason } else { @blame(reason, reading) })
+  }
+
+  is_over = @seconds_in_phase() >= @program.hold_seconds
+  Decision { next: if is_over { @wind_down_phase() } else { :holding }, counts_toward_hold: true }
 }
 
 // The probes lag behind a pressure that falls or comes back, which looks like superheat or air. So
-// the steam is blamed for being weak instead, until they've had time to settle.
+// the steam is blamed for being weak instead, until they've had time to catch up.
 fn Cycle.blame(self, suspect: Reason, reading: Reading) -> Reason {
-  is_settling = @pressure_lost_at is some(second) and @elapsed + 1 - second < settling_time
-  if has_reached(reading, @program.pressure) and not is_settling { suspect } else { :weak_steam }
+  are_probes_behind = @pressure_lost_at is some(second) and @elapsed + 1 - second < probe_lag
+  has_pressure = has_reached(reading, @program.pressure)
+  if has_pressure and not are_probes_behind { suspect } else { :weak_steam }
 }
 
-// A leak that spoils the drying vacuum has drawn unfiltered air over the load.
+// A leak that spoils the vacuum has drawn unfiltered air over the load. That fails the cycle, but
+// doesn't change when drying ends.
 fn Cycle.decide_while_drying(self, reading: Reading) -> Decision {
-  proved require @program is not :leak_test
-
-  needs_vacuum = @failure is none and @seconds_in_phase() >= drying_vacuum_time
-  if needs_vacuum and reading.pressure > @program.pulses().trough { return :give_up(:no_vacuum) }
-  if @is_drying_over() { :enter(:venting) } else { :stay }
+  is_spoiled = @seconds_in_phase() >= drying_vacuum_time and reading.pressure > max_drying_pressure
+  Decision {
+    next: if @seconds_in_phase() < drying_time { :drying } else { :venting },
+    fault: if is_spoiled { :no_vacuum } else { none },
+  }
 }
-
-// Whether the second that's being decided is the last of drying.
-fn Cycle.is_drying_over(self) -> Bool { @phase() is :drying and @seconds_in_phase() >= drying_time }
 
 // A shut phase always runs for its full time, and only its last reading counts.
-fn Cycle.judge_leak(self, seconds: Int, is_tight: Bool, next: Phase) -> Decision {
-  if @seconds_in_phase() < seconds { return :stay }
-  if is_tight { :enter(next) } else { :give_up(:leak) }
+fn Cycle.decide_while_settling(self, reading: Reading) -> Decision {
+  if @seconds_in_phase() < leak_settling_time { return @stay() }
+  if reading.pressure > max_settled_pressure { return @give_up(:leak) }
+  Decision { next: :measuring }
+}
+
+fn Cycle.decide_while_measuring(self, reading: Reading) -> Decision {
+  if @seconds_in_phase() < leak_measuring_time { return @stay() }
+  rise = @rise_to(reading)
+  Decision { next: :venting, rise, fault: if rise > max_rise { :leak } else { none } }
 }
 
 // How far the pressure has risen since this phase began.

@@ -132,7 +132,7 @@ test "one bad reading at any second of the hold fails the cycle" {
   expect cycle.hold?.seconds == seconds - 1 and not cycle.has_passed()
 }
 
-test "the steam is judged once the probes have settled" {
+test "the steam is judged once the probes have caught up with it" {
   var cycle = at_pressure()
   cycle.feed(14, Reading { ..good, drain: 130 })
   expect cycle.reason() is none

@@ -23,6 +23,7 @@ spec fn Cycle.winds_down_only_if_finished_or_failed(self) -> Bool {
     :pumping | :steaming | :heating | :equalizing | :settling | :measuring =>
       @hold is none and @rise is none and @failure is none
     :holding => @hold is some(hold)
+      and hold.start == @progress.phase_start
       and hold.start + hold.seconds == @elapsed
       and hold.seconds < full_hold(@program)
       and @failure is none
