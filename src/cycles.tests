@@ -43,16 +43,18 @@ fn at_pressure() -> Cycle {
 // Gives each earlier phase just what it's waiting for.
 fn Cycle.hurry_to(edit self, phase: Phase) {
   while @phase() != phase {
-    @observe(match @phase() {
-      :pumping if @program is :leak_test => at(7)
-      :settling | :measuring => at(7)
-      :pumping | :drying => at(@program.pulses().trough)
-      :steaming | :heating | :equalizing | :holding => if @program.temperature == 134 {
-        good
-      } else {
-        good_at_121
+    @observe(match @progress.stage {
+      :leak_test(_) => at(7)
+      :steam(run) => match run.phase {
+        :pumping | :drying => at(run.recipe.pulses().trough)
+        :steaming | :heating | :equalizing | :holding => if run.recipe.temperature == 134 {
+          good
+        } else {
+          good_at_121
+        }
+        :cooling => vented
       }
-      :cooling | :venting | :done => vented
+      :venting | :done => vented
     })
   }
 }
@@ -73,7 +75,7 @@ test "every pulse has to reach its trough, and come within 1 kPa of its crest" {
   (program, count, trough, crest) = each(programs)
   var cycle = started(program)
   for pulse in 0..count {
-    if pulse > 0 or not program.is_for_liquids {  // A liquid starts below its trough.
+    if pulse > 0 or program is not :liquid_121 {  // A liquid starts below its trough.
       cycle.observe(at(trough + 0.1))
       expect cycle.phase() == :pumping
       cycle.observe(at(trough))
@@ -367,7 +369,7 @@ test "ABORT now goes from any phase straight to venting, and a later abort chang
   var cycle = started(program)
   cycle.hurry_to(phase)
   second = cycle.elapsed
-  gauges = Reading { ..good, load: if program.is_for_liquids { 89.99 } else { 135 } }
+  gauges = Reading { ..good, load: if program is :liquid_121 { 89.99 } else { 135 } }
   var steps = copy cycle.steps()
   if phase is not :venting { steps.push(Step { second, phase: :venting, gauges }) }
 

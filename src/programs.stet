@@ -6,15 +6,21 @@ import ./loads { LoadKind }
 const band: Celsius = 3  // How far above its program's temperature a probe may be in the hold.
 const saturation_tolerance: Celsius = 1
 
-// The pressure is that of saturated steam in the middle of the band. A leak test has no steam or
-// hold, so its numbers are never read.
-pub table Program | temperature: Celsius | pressure: Kpa | hold_seconds: Int | is_for_liquids: Bool
-    | is_test: Bool {
-  solid_134  | 134 | 317.8 | 180 | false | false
-  solid_121  | 121 | 215.0 | 900 | false | false
-  liquid_121 | 121 | 215.0 | 900 | true  | false
-  leak_test  | 0   | 0     | 0   | false | true
-  bowie_dick | 134 | 317.8 | 210 | false | true
+// How steam is used. The pressure is that of saturated steam in the middle of the band.
+pub table Recipe | temperature: Celsius | pressure: Kpa | hold_seconds: Int | is_for_liquids: Bool {
+  solid_134      | 134                  | 317.8         | 180               | false
+  solid_121      | 121                  | 215.0         | 900               | false
+  liquid_121     | 121                  | 215.0         | 900               | true
+  bowie_dick     | 134                  | 317.8         | 210               | false
+}
+
+// What a client can start. A leak test uses no steam, so it has no recipe.
+pub table Program | is_test: Bool | recipe: Recipe? {
+  solid_134       | false         | :solid_134
+  solid_121       | false         | :solid_121
+  liquid_121      | false         | :liquid_121
+  leak_test       | true          | none
+  bowie_dick      | true          | :bowie_dick
 }
 
 pub Program is Json
@@ -28,9 +34,7 @@ pub spec fn is_for_loads(program: Program) -> Bool {
 pub data Pulses { count: Int, trough: Kpa, crest: Kpa }
 
 // A vacuum would boil a liquid, so its pulses stay above the room's pressure, and it needs more.
-pub fn Program.pulses(self) -> Pulses {
-  proved require self is not :leak_test
-
+pub fn Recipe.pulses(self) -> Pulses {
   if @is_for_liquids {
     Pulses { count: 17, trough: 110, crest: 200 }
   } else {
@@ -110,9 +114,10 @@ pub fn steam_fault(reading: Reading) -> Reason? {
 }
 
 // Returns why a reading can't count toward the hold, or none if it can.
-pub fn Program.hold_fault(self, reading: Reading) -> Reason? {
-  proved require self is not :leak_test
-  claim (result is none) == is_sterilizing(self, reading)
+pub fn Recipe.hold_fault(self, reading: Reading) -> Reason? {
+  claim every program: Program {
+    if program.recipe == self { (result is none) == is_sterilizing(program, reading) }
+  }
 
   if reading.coldest() < @temperature { return :too_cold }
   if reading.hottest() > @temperature + band { return :too_hot }

@@ -147,7 +147,7 @@ test "ordinary loads pass" {
   var machine = loaded(Load { label: "x", kind, kg: each(1, 10, 50) })
   cycle = machine.run_cycle(program)
   expect reason_of(cycle) is none
-  expect cycle.hold?.seconds == program.hold_seconds
+  expect cycle.hold is some(hold) and hold.seconds == program.recipe?.hold_seconds
 }
 
 test "a denser load starts its hold later" {

@@ -4,22 +4,23 @@ part of cycles
 
 // ## The program
 
+// A liquid gets its own program, and is cooled where any other load is dried. A leak test alone has
+// no load. It has no steam, hold or drying, and nothing else measures.
 spec fn Cycle.follows_its_program(self) -> Bool {
-  // A liquid gets its own program, and is cooled where any other load is dried.
   (@program is :liquid_121) == (@load?.kind == :liquid)
-    and @progress.phase != (if @load?.kind == :liquid { Phase.drying } else { Phase.cooling })
-    // A leak test alone has no load. It has no steam, hold or drying, and nothing else measures.
+    and @progress.phase() != (if @load?.kind == :liquid { Phase.drying } else { Phase.cooling })
     and (@program is :leak_test) == (@load is none)
-    and if @program is :leak_test {
-      @hold is none and @progress.phase is :pumping | :settling | :measuring | :venting | :done
-    } else {
-      @rise is none and @progress.phase is not :settling | :measuring
+    and (if @program is :leak_test { @hold is none } else { @rise is none })
+    and match @progress.stage {
+      :steam(run) => @program is not :leak_test and @program.recipe == run.recipe
+      :leak_test(_) => @program is :leak_test
+      :venting | :done => true
     }
 }
 
 // **A cycle gets past its hold, or its measuring, only by finishing it or by failing.**
 spec fn Cycle.winds_down_only_if_finished_or_failed(self) -> Bool {
-  match @progress.phase {
+  match @progress.phase() {
     :pumping | :steaming | :heating | :equalizing | :settling | :measuring =>
       @hold is none and @rise is none and @failure is none
     :holding => @hold is some(hold)
@@ -33,25 +34,26 @@ spec fn Cycle.winds_down_only_if_finished_or_failed(self) -> Bool {
   }
 }
 
-pub spec fn is_venting(cycle: Cycle) -> Bool { cycle.progress.phase is :venting | :done }
+pub spec fn is_venting(cycle: Cycle) -> Bool { cycle.progress.phase() is :venting | :done }
 
 // ## Pulses
 
 // The pump stops as soon as a liquid is down to 110 kPa, which is above the room's pressure.
 spec fn Cycle.pumps_a_liquid_only_above_110_kpa(self) -> Bool {
-  if @load?.kind == :liquid and @progress.phase is :pumping {
+  if @load?.kind == :liquid and @progress.phase() is :pumping {
     @elapsed > 0 and @readings[@elapsed - 1].pressure > 110
   }
 }
 
 // Until the hold, the controller's count of pulses agrees with the gauge.
 spec fn Cycle.has_counted_its_pulses(self) -> Bool {
-  match @progress.phase {
-    :pumping =>
-      @program is :leak_test or half_pulses(@program, @readings) == 2 * @progress.pulses_done
-    :steaming => half_pulses(@program, @readings) == 2 * @progress.pulses_done + 1
-    :heating | :equalizing => has_had_all_pulses(@program, @readings)
-    :holding | :drying | :cooling | :settling | :measuring | :venting | :done => true
+  if @progress.stage is :steam(run) {
+    match run.phase {
+      :pumping => half_pulses(@program, @readings) == 2 * run.pulses_done
+      :steaming => half_pulses(@program, @readings) == 2 * run.pulses_done + 1
+      :heating | :equalizing => has_had_all_pulses(@program, @readings)
+      :holding | :drying | :cooling => true
+    }
   }
 }
 
@@ -120,7 +122,7 @@ spec fn Cycle.passes_only_if_dried(self) -> Bool {
       and if is_venting(self) {
         end <= @elapsed
       } else {
-        @progress.phase is :holding or (@progress.phase_start == start and @elapsed < end)
+        @progress.phase() is :holding or (@progress.phase_start == start and @elapsed < end)
       }
   }
 }
@@ -140,15 +142,17 @@ spec fn Cycle.has_a_rise_only_after_10_minutes_shut(self) -> Bool {
 
 // Until then, it has been shut since its phase began, on a reading that allowed that.
 spec fn Cycle.is_shut_while_it_measures(self) -> Bool {
-  if @progress.phase is :settling | :measuring {
+  if @progress.phase() is :settling | :measuring {
     start = @progress.phase_start
     1 <= start <= @elapsed
       and was_shut(@valves_used, start, @elapsed)
       and @progress.steps.last()?.gauges == @readings[start - 1]
-      and if @progress.phase is :settling {
-        @elapsed < start + 5 * 60 and @readings[start - 1].pressure <= 7
+      and if @progress.stage is :leak_test(:measuring(from)) {
+        @elapsed < start + 10 * 60
+          and has_settled(@readings, @valves_used, start)
+          and from == @readings[start - 1].pressure
       } else {
-        @elapsed < start + 10 * 60 and has_settled(@readings, @valves_used, start)
+        @elapsed < start + 5 * 60 and @readings[start - 1].pressure <= 7
       }
   }
 }
@@ -182,7 +186,7 @@ spec fn Cycle.has_readings_that_bear_out_its_failure(self) -> Bool {
 
 // A loss of pressure is one that the gauge showed.
 spec fn Cycle.notes_only_a_real_loss_of_pressure(self) -> Bool {
-  if @pressure_lost_at is some(second) {
+  if @progress.stage is :steam(run) and run.pressure_lost_at is some(second) {
     1 <= second <= @elapsed and not programs.is_up_to_pressure(@program, @readings[second - 1])
   }
 }
