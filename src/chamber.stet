@@ -103,8 +103,9 @@ fn Chamber.flow(edit self, valves: Valves, load: Load?) {
       @exchange_with_room(air_rate, load)
       @purge()
 
-      // With no pressure left to hold it back, the air blows right through.
-      if gauges.is_room_pressure(to_kpa(@pressure())) { @air_out() }
+      // With no pressure left to hold it back, the air blows right through. The cycle ends on this
+      // same test, so this is its last chance to leave the chamber aired.
+      if gauges.is_venting_over(to_kpa(@pressure())) { @air_out() }
     }
     :shut => {}
     :room_air => @air_out()

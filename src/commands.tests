@@ -126,7 +126,10 @@ fn Inspector.wait_a_second(edit self) {
   if not @open_doors.is_empty() { expect reading.pressure == 101.3 }
   if @load?.kind == :liquid {
     expect reading.pressure > 85
-    if @state.machine.cycle?.valves() == :vent { expect reading.load < reading.saturation - 5 }
+    if @state.machine.cycle?.phase() is some(:venting | :done) {
+      expect reading.load < reading.saturation - 5
+    }
+
     if not @open_doors.is_empty() { expect reading.load <= 80 }
   }
 

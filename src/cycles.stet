@@ -123,7 +123,7 @@ pub fn Cycle.phase(self) -> Phase { @progress.phase() }
 
 pub fn Cycle.steps(self) -> [Step] { @progress.steps }
 
-pub fn Cycle.is_running(self) -> Bool { @phase() is not :done }
+pub fn Cycle.is_running(self) -> Bool { @progress.stage is not :done }
 
 pub fn Cycle.has_passed(self) -> Bool {
   claim result == (@progress.phase() is :done and @failure is none)
@@ -141,8 +141,8 @@ pub fn Cycle.has_sterilized(self) -> Bool {
 }
 
 pub fn Cycle.valves(self) -> Valves {
-  claim (result is :vent) == is_venting(self)
-  claim if @program is :leak_test { result is :pump | :shut | :vent }
+  claim (result is :vent) == (@phase() is :venting) and (result is :room_air) == (@phase() is :done)
+  claim if @program is :leak_test and @is_running() { result is :pump | :shut | :vent }
 
   // **A liquid isn't pumped into a vacuum.** The pump runs only after a reading above 110 kPa.
   claim if @load?.kind == :liquid and result is :pump {
@@ -151,7 +151,7 @@ pub fn Cycle.valves(self) -> Valves {
 
   // **From its last pulse or its failure until it's vented, a liquid is kept under pressure.**
   // Water boils at 122.5 °C at this one.
-  claim if @load?.kind == :liquid and @phase() is not :pumping | :steaming {
+  claim if @load?.kind == :liquid and @phase() is not :pumping | :steaming | :done {
     result == :steam(215) or result == :cool(215) or result is :vent
   }
 
@@ -161,7 +161,8 @@ pub fn Cycle.valves(self) -> Valves {
   match @progress.stage {
     :steam(run) => run.valves()
     :leak_test(test) => test.valves()
-    :venting | :done => :vent
+    :venting => :vent
+    :done => :room_air
   }
 }
 
@@ -287,7 +288,8 @@ fn Cycle.decide(self, reading: Reading) -> Decision {
   match @progress.stage {
     :steam(run) => run.decide(now)
     :leak_test(test) => test.decide(now)
-    :venting if not gauges.is_room_pressure(reading.pressure) => Decision { next: :venting }
-    :venting | :done => Decision { next: :done }
+    // The chamber airs itself in this same second, so a cycle mustn't end any sooner.
+    :venting if gauges.is_venting_over(reading.pressure) => Decision { next: :done }
+    :venting | :done => Decision { next: @progress.stage }
   }
 }

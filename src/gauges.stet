@@ -6,8 +6,13 @@ pub type Kpa = Decimal(1)  // Every pressure is absolute.
 
 pub const atmosphere: Kpa = 101.3
 
-// Whether venting is over.
-pub fn is_room_pressure(pressure: Kpa) -> Bool { (pressure - atmosphere).abs() <= 1 }
+const venting_tolerance: Kpa = 1
+
+// The chamber and the controller both ask this, of the same second's pressure. The chamber then
+// lets the room's air right through, and the controller ends the cycle. The next cycle may start
+// before another second has run, so it finds the chamber aired only because the two agree. A
+// claim on `Sterilizer` proves that it does.
+pub fn is_venting_over(pressure: Kpa) -> Bool { (pressure - atmosphere).abs() <= venting_tolerance }
 
 pub data Reading {
   pressure: Kpa,

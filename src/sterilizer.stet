@@ -300,13 +300,7 @@ pub fn Sterilizer.run_one_second(edit self) {
       }
   }
 
-  valves: Valves = if @cycle is some(cycle) and cycle.is_running() {
-    cycle.valves()
-  } else {
-    :room_air
-  }
-
-  @chamber.run_one_second(valves, @load)
+  @chamber.run_one_second(@cycle?.valves() else :room_air, @load)
   if edit @cycle is some(cycle) and cycle.is_running() {
     cycle.observe(@chamber.read())
     if not cycle.is_running() { @service.note(cycle) }
