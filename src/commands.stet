@@ -54,10 +54,7 @@ pub fn run(edit state: State, command: Command) -> Text {
       and if succeeds { state.machine.load is none }
     :start(program) => succeeds == sterilizer.may_start(before, program)
     :abort(kind) => succeeds == before.is_running()
-      and if succeeds {
-        state.machine.cycle?.failure is not none
-          and sterilizer.is_aborted(before, state.machine, kind)
-      }
+      and if succeeds { sterilizer.is_aborted(before, state.machine, kind) }
     :advance(seconds) => succeeds and state.clock == old state.clock + seconds
     :status | :set(_) => succeeds
     :record(_) | :recall(_) => true

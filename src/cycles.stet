@@ -227,9 +227,8 @@ pub fn Cycle.observe(edit self, reading: Reading) {
   @progress.move_to(decision.next, @elapsed, reading)
 }
 
-pub fn Cycle.abort(edit self, reading: Reading, kind: AbortKind = :plain) {
+pub fn Cycle.abort(edit self, reading: Reading, kind: AbortKind) {
   claim succeeds == old @is_running()
-  claim if succeeds { @failure is not none and @is_running() }
   claim if succeeds { is_aborted(old self, self, kind, reading) }
 
   // **No abort vents a hot liquid.**

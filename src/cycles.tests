@@ -252,7 +252,7 @@ test "the first reason is kept" {
   expect cycle.reason() == :no_vacuum
   first = cycle.failure
 
-  cycle.abort(vented)
+  cycle.abort(vented, :plain)
   cycle.feed(301, vented)
   expect cycle.failure == first and not cycle.is_running()
 }
@@ -261,7 +261,7 @@ test "aborting a cycle that has already failed changes nothing" {
   var cycle = started(each(Program.all))
   cycle.feed(310, at(115))
   before = copy cycle
-  cycle.abort(vented)
+  cycle.abort(vented, :plain)
   expect cycle.failure == before.failure and cycle.progress == before.progress
 }
 
@@ -269,7 +269,7 @@ test "an abort is recorded in any phase, and doesn't undo venting" {
   phase = each(Phase.all.filter(phase => phase is not :cooling | :settling | :measuring | :done))
   var cycle = started()
   cycle.hurry_to(phase)
-  cycle.abort(good)
+  cycle.abort(good, :plain)
   expect cycle.failure == Failure { reason: :aborted, second: cycle.elapsed, phase, gauges: good }
   expect cycle.phase() == if phase is :venting { :venting } else { :drying }
 }
@@ -277,7 +277,7 @@ test "an abort is recorded in any phase, and doesn't undo venting" {
 test "an abort fails a liquid that's cooling after a full hold" {
   var cycle = started(:liquid_121)
   cycle.hurry_to(:cooling)
-  cycle.abort(good_at_121)
+  cycle.abort(good_at_121, :plain)
   expect cycle.reason() == :aborted and cycle.valves() == :cool(215)
 }
 
@@ -285,12 +285,12 @@ test "a cycle can be aborted until it's done" {
   var cycle = at_pressure()
   cycle.feed(181, good)
   var aborted = copy cycle
-  aborted.abort(good)
+  aborted.abort(good, :plain)
   aborted.finish()
   expect aborted.reason() == :aborted
 
   cycle.finish()
-  expect cycle.abort(vented) fails :not_running
+  expect cycle.abort(vented, :plain) fails :not_running
   expect cycle.has_passed()
 }
 
@@ -349,7 +349,7 @@ test "an aborted leak test vents, and has a rise only if it measured in full" {
   var cycle = started(:leak_test)
   cycle.hurry_to(phase)
   if phase is :measuring { cycle.feed(599, at(7)) }
-  cycle.abort(at(7))
+  cycle.abort(at(7), :plain)
   expect cycle.valves() == :vent
   cycle.finish()
   expect cycle.reason() == :aborted and cycle.failure?.phase == phase
@@ -387,7 +387,7 @@ test "ABORT now does just what ABORT does to a liquid at 90 °C" {
   was_venting = cycle.phase() is :venting
   hot = Reading { ..vented, load: 90 }
   var plain = copy cycle
-  plain.abort(hot)
+  plain.abort(hot, :plain)
   cycle.abort(hot, :now)
   expect cycle.failure == plain.failure and cycle.progress == plain.progress
   expect cycle.valves() == if was_venting { :vent } else { :cool(215) }

@@ -54,7 +54,7 @@ pub fn Program.suits(self, kind: LoadKind?) -> Bool {
 
 // Why a cycle failed.
 pub type Reason =
-  | no_vacuum    // The pump didn't reach its trough in time, as when the chamber leaks.
+  | no_vacuum    // The pump didn't reach its vacuum in time, or keep it in drying, as with a leak.
   | weak_steam   // The steam didn't reach its pressure in time, or lost it.
   | trapped_air  // The steam is colder than its pressure says that it should be.
   | superheated  // The steam is hotter than that.

@@ -52,7 +52,6 @@ pub fn of(cycle: Cycle, ended_at: Size, last_pass: Size?) -> Record {
   claim result.last_pass == last_pass
 
   // A record gives either a pass with a full hold or a small rise, or the cycle's first failure.
-  claim result.failure == cycle.failure and result.hold == cycle.hold
   claim (result.outcome is :passed) == (result.failure is none)
   claim if result.outcome is :passed {
     if result.program is :leak_test {

@@ -133,7 +133,7 @@ pub fn State.take_out(edit self) -> Load { @machine.take_out() }
 
 pub fn State.start(edit self, program: Program) -> Size { @machine.start(program) }
 
-pub fn State.abort(edit self, kind: AbortKind = :plain) { @machine.abort(kind) }
+pub fn State.abort(edit self, kind: AbortKind) { @machine.abort(kind) }
 
 pub fn State.set(edit self, setting: Setting) { @machine.set(setting) }
 

@@ -31,7 +31,7 @@ test "a record appears when its cycle ends, and stays after the load has gone" {
 test "a load that's run again has a record for each cycle" {
   var state = loaded()
   _ = state.start(:solid_134)
-  state.abort()
+  state.abort(:plain)
   state.advance(3600)
   expect state.start(:solid_121) == 2
   state.advance(3600)
@@ -46,7 +46,7 @@ test "the latest 10,000 records are kept" {
   state.close(:dirty)
   for _ in 0..10_001 {
     _ = state.start(:liquid_121)
-    state.abort()
+    state.abort(:plain)
     while state.machine.is_running() { state.advance(1) }
   }
 
@@ -76,7 +76,7 @@ fn State.run(edit self, program: Program, leak: conditions.Leak = 0) {
 fn State.abort_tests(edit self, count: Int) {
   for _ in 0..count {
     _ = @start(:leak_test)
-    @abort()
+    @abort(:plain)
     @advance(1)
   }
 }

@@ -273,7 +273,7 @@ pub fn Sterilizer.start(edit self, program: Program) -> Size {
   @cycles_started
 }
 
-pub fn Sterilizer.abort(edit self, kind: AbortKind = :plain) {
+pub fn Sterilizer.abort(edit self, kind: AbortKind) {
   claim if succeeds { is_aborted(old self, self, kind) }
 
   reading = @reading()

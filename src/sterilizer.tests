@@ -190,7 +190,7 @@ test "a failed load can go back to the dirty side, or through another cycle" {
   var machine = loaded(gowns)
   _ = machine.start(:solid_134)
   machine.run_until(:holding)
-  machine.abort()
+  machine.abort(:plain)
   machine.run_until(:done)
   expect machine.open(:clean) fails :not_passed
   expect machine.door_lock(:dirty) is none
@@ -257,7 +257,7 @@ test "steam that's left in the chamber can't pull a vacuum through an open door"
   var machine = loaded(Load { ..saline, kg: 100 })
   _ = machine.start(:liquid_121)
   machine.run_for(24)
-  machine.abort()
+  machine.abort(:plain)
   machine.run_until(:done)
   machine.open(:dirty)
   machine.run_for(3)
@@ -273,7 +273,7 @@ test "a liquid has to cool to 80 °C, whether it passed or failed" {
   var machine = loaded(saline)
   _ = machine.start(:liquid_121)
   machine.run_until(:holding)
-  if door is :dirty { machine.abort() }
+  if door is :dirty { machine.abort(:plain) }
   machine.run_until(:done)
   expect machine.reading().load > 85
 
@@ -308,7 +308,7 @@ test "a liquid passes if it's run again while the steam of an aborted cycle is c
   for seconds in [7, 4] {
     _ = machine.start(:liquid_121)
     machine.run_for(seconds)
-    machine.abort()
+    machine.abort(:plain)
     machine.run_until(:done)
   }
 
@@ -650,7 +650,7 @@ test "a pack is good for one start however that ends, and leaves on the dirty si
   ending = each("pass", "fail", "abort")
   if ending == "fail" { machine.set(:steam_air(1)) }
   _ = machine.start(:bowie_dick)
-  if ending == "abort" { machine.abort() }
+  if ending == "abort" { machine.abort(:plain) }
   machine.run_until(:done)
   expect machine.cycle?.has_passed() == (ending == "pass")
   expect machine.start(:bowie_dick) fails :pack_used
