@@ -76,10 +76,6 @@ pub fn of(cycle: Cycle, ended_at: Size, last_pass: Size?) -> Record {
   }
 }
 
-pub fn Record.is_failed_test(self) -> Bool {
-  @program.is_test and @failure is some(failure) and failure.reason is not :aborted
-}
-
 // Returns none unless the cycle sterilized a load.
 pub fn Record.to_recall(self) -> RecalledLoad? {
   if @outcome is not :passed or @program.is_test { return none }

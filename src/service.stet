@@ -1,5 +1,5 @@
 // Whether the machine may be used, going by how each of its tests last ended.
-import ./cycles { Cycle }
+import ./cycles { Cycle, Failure }
 import ./programs { Program }
 
 // Each map has the number of a test's latest cycle to end that way. An abort is in neither.
@@ -49,12 +49,17 @@ pub fn Service.note(edit self, cycle: Cycle) {
   claim @history == old @history + [cycle]
 
   @history = proof_only(@history + [cycle])
-  if not cycle.program.is_test { return }
-  if cycle.has_passed() {
-    @last_passes[cycle.program] = cycle.number
-  } else if cycle.failure?.reason != :aborted {
+  if is_failed_test(cycle.program, cycle.failure) {
     @last_failures[cycle.program] = cycle.number
+  } else if cycle.program.is_test and cycle.has_passed() {
+    @last_passes[cycle.program] = cycle.number
   }
+}
+
+// Whether a cycle that ended this way takes the machine out of service, and has a recall. An abort
+// shows nothing about the machine, so it doesn't count.
+pub fn is_failed_test(program: Program, failure: Failure?) -> Bool {
+  program.is_test and failure is some(first) and first.reason is not :aborted
 }
 
 pub fn Service.last_pass(self, test: Program) -> Size? { @last_passes.get(test) }

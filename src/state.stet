@@ -169,7 +169,7 @@ pub fn State.recall(self, number: Int) -> Recall {
   claim if succeeds { is_recall_of(number, result, @machine) }
 
   failed = @record(number)
-  if not failed.is_failed_test() { fail Refusal.not_a_failed_test }
+  if not service.is_failed_test(failed.program, failed.failure) { fail Refusal.not_a_failed_test }
 
   first = (failed.last_pass else 0) + 1
   var loads = List<RecalledLoad>()
