@@ -32,6 +32,16 @@ pub Recall is Json
 
 pub data RecalledLoad { cycle: Size, label: Label }
 
+const max_escape_size = 6  // JSON writes a control character as `\u0001`.
+
+// `{"cycle":,"label":""},` takes 22 bytes, which leaves 18 for the digits of any cycle's number.
+const max_size_around_label = 40
+
+// The most bytes that a load with this label can add to a recall's JSON.
+pub fn max_recalled_size(label: Label) -> Int {
+  max_escape_size * label.size + max_size_around_label
+}
+
 // Whether a record gives everything that its cycle did.
 pub spec fn describes(record: Record, cycle: Cycle) -> Bool {
   record.cycle == cycle.number
@@ -77,7 +87,10 @@ pub fn of(cycle: Cycle, ended_at: Size, last_pass: Size?) -> Record {
 }
 
 // Returns none unless the cycle sterilized a load.
-pub fn Record.to_recall(self) -> RecalledLoad? {
+pub fn Record.sterilized_label(self) -> read Label? {
   if @outcome is not :passed or @program.is_test { return none }
-  RecalledLoad { cycle: @cycle, label: (try @load).label }
+  (try @load).label
 }
+
+// The first cycle that this test puts in doubt, if it failed.
+pub fn Record.first_in_doubt(self) -> Int { (@last_pass else 0) + 1 }

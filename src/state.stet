@@ -168,17 +168,36 @@ pub fn State.recall(self, number: Int) -> Recall {
   claim succeeds == may_recall(number, @machine)
   claim if succeeds { is_recall_of(number, result, @machine) }
 
-  failed = @record(number)
-  if not service.is_failed_test(failed.program, failed.failure) { fail Refusal.not_a_failed_test }
-
-  first = (failed.last_pass else 0) + 1
+  failed = @failed_test(number)
+  first = failed.first_in_doubt()
   var loads = List<RecalledLoad>()
   for cycle in max(first, number - max_records)..number {
     invariant lists_passed_loads(loads, first, cycle, @machine)
 
-    if @records.get(cycle)?.to_recall() is some(load) { loads.push(load) }
+    if @records.get(cycle)?.sterilized_label() is some(label) {
+      loads.push(RecalledLoad { cycle, label })
+    }
   }
 
   // Records expire oldest first, so the rest of the span is there if its first one is.
   Recall { since: failed.last_pass, loads, complete: @records.has(first) }
+}
+
+// The most bytes that a recall's loads can take in JSON. This copies none of them, and is refused
+// just as the recall would be.
+pub fn State.max_recall_size(self, number: Int) -> Int {
+  var size = 0
+  for cycle in max(@failed_test(number).first_in_doubt(), number - max_records)..number {
+    if @records.get(cycle)?.sterilized_label() is some(label) {
+      size += records.max_recalled_size(label)
+    }
+  }
+
+  size
+}
+
+fn State.failed_test(self, number: Int) -> Record {
+  record = @record(number)
+  if not service.is_failed_test(record.program, record.failure) { fail Refusal.not_a_failed_test }
+  record
 }

@@ -1,3 +1,5 @@
+import json
+
 fn loaded() -> State {
   var state = State {}
   state.open(:dirty)
@@ -81,8 +83,11 @@ fn State.abort_tests(edit self, count: Int) {
   }
 }
 
-fn recall_of(since: Size?, cycles: [Size], complete: Bool) -> Recall {
-  Recall { since, loads: cycles.map(cycle => RecalledLoad { cycle, label: "tray" }), complete }
+// Expects this recall, and that it was sized for just these loads.
+fn State.expect_recall(self, number: Int, since: Size?, cycles: [Size], complete: Bool) {
+  loads = cycles.map(cycle => RecalledLoad { cycle, label: "tray" })
+  expect @recall(number) == Recall { since, loads, complete }
+  expect @max_recall_size(number) == cycles.size * records.max_recalled_size("tray")
 }
 
 test "a recall goes back to the last pass of its own test, past any other test" {
@@ -101,8 +106,8 @@ test "a recall goes back to the last pass of its own test, past any other test" 
     state.run(program, leak: 30)
   }
 
-  expect state.recall(8) == recall_of(3, [4, 6], complete: true)
-  expect state.recall(9) == recall_of(5, [6], complete: true)
+  state.expect_recall(8, 3, [4, 6], complete: true)
+  state.expect_recall(9, 5, [6], complete: true)
   expect state.recall(10) == state.recall(8)
 }
 
@@ -115,17 +120,18 @@ test "as its records expire, a recall keeps its since and loses only their loads
   state.run(:leak_test, leak: 1)
   state.run(:leak_test)
   state.abort_tests(9_995)
-  expect state.recall(4) == recall_of(since, [2, 3], complete: true)
+  state.expect_recall(4, since, [2, 3], complete: true)
 
   state.abort_tests(1)
   expect state.record(1) fails :expired
-  expect state.recall(4) == recall_of(since, [2, 3], complete: has_since)
+  state.expect_recall(4, since, [2, 3], complete: has_since)
   state.abort_tests(1)
-  expect state.recall(4) == recall_of(since, [3], complete: false)
+  state.expect_recall(4, since, [3], complete: false)
   state.abort_tests(1)
-  expect state.recall(4) == recall_of(since, [], complete: false)
+  state.expect_recall(4, since, [], complete: false)
   state.abort_tests(1)
   expect state.recall(4) fails :expired
+  expect state.max_recall_size(4) fails :expired
 }
 
 test "a recall with nothing in its span is complete for as long as it lasts" {
@@ -133,7 +139,7 @@ test "a recall with nothing in its span is complete for as long as it lasts" {
   state.run(:leak_test)
   state.run(:leak_test, leak: 1)
   state.abort_tests(9_999)
-  expect state.recall(2) == recall_of(1, [], complete: true)
+  state.expect_recall(2, 1, [], complete: true)
 }
 
 test "a span of 9,999 loads is complete, and one of 10,000 has lost its first" {
@@ -146,5 +152,13 @@ test "a span of 9,999 loads is complete, and one of 10,000 has lost its first" {
 
   first = if count == 9_999 { 2 } else { 3 }
   cycles = List.filled_by(9_999, index => Size(first + index))
-  expect state.recall(count + 2) == recall_of(1, cycles, complete: count == 9_999)
+  state.expect_recall(count + 2, 1, cycles, complete: count == 9_999)
+}
+
+test "a recalled load fits in the size that's allowed for it" (cycle: Size, label: Label) {
+  longest = RecalledLoad { cycle: 1 << 56, label: "{Char(1)}".repeat(200) }
+  load = each(RecalledLoad { cycle, label }, longest)
+  one = Recall { since: none, loads: [load], complete: true }
+  two = Recall { ..one, loads: [load, load] }
+  expect json.encode(two).size - json.encode(one).size <= records.max_recalled_size(load.label)
 }

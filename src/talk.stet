@@ -35,11 +35,10 @@ fn respond(edit connection: listener.Connection, line: [u8]) -> Text {
   shared_state.change(Shared, (state, _) => commands.run(edit state, command))
 }
 
-// A recall can be 12 MB, and it never grows while this waits. Each byte of a label may take six in
-// JSON, and the reply is copied twice on its way out.
+// A recall can be 12 MB, so its memory is reserved before it's built. It never grows during that
+// wait. The reply is copied twice on its way out, which makes three in all.
 fn memory_to_recall(number: Int) -> Int {
-  loads = shared_state.read(Shared, state => state.recall(number).loads)
-  3 * loads.sum(load => 6 * load.label.size + 40)
+  3 * shared_state.read(Shared, state => state.max_recall_size(number))
 }
 
 pub fn send_goodbye(socket: net.Conn, reason: listener.EndReason) {
