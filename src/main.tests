@@ -20,14 +20,72 @@ fn send(connection: Str, command: Str) -> Text {
   write_bytes(connection, "{command}\n", 1s).bytes().utf8_lossy().trim_end()
 }
 
+// Sends commands that all have to be accepted.
+fn perform(commands: [Str]) {
+  for command in commands { expect send("tester", command).starts_with("OK") }
+}
+
+// The names in this are text, so that the tests spell them as a client would.
+data Status is json.Json {
+  clock: Int,
+  phase: Text?,
+  out_of_service: List<Text>?,
+  dirty_door: Text,
+  clean_door: Text,
+  gauges: Reading,
+}
+
+fn status() -> Status {
+  json.decode<Status>(send("tracker", "STATUS").trim_prefix("OK "))
+}
+
+fn record_of(cycle: Int) -> Record {
+  json.decode<Record>(send("tracker", "RECORD {cycle}").trim_prefix("OK "))
+}
+
+fn passes_of(cycles: Int) -> List<Bool> {
+  List.filled_by(cycles, index => record_of(index + 1).outcome is :passed)
+}
+
+// A record's last steps, each as its phase and its second.
+fn last_steps(record: Record, count: Size) -> Text {
+  record.steps.last_items(count).map(step => "{step.phase.name} {step.second}").join(", ")
+}
+
+fn expect_aborted(record: Record, second: Int, phase: Phase) {
+  expect record.outcome == :failed
+  expect record.failure is some(failure)
+    and failure.reason == :aborted
+    and failure.second == second
+    and failure.phase == phase
+}
+
 fn load(description: Str) {
   for command in ["OPEN dirty", "LOAD {description}", "CLOSE dirty"] {
     expect send("porter", command) == "OK"
   }
 }
 
-fn simulated_clock() -> Int {
-  json.parse(send("tracker", "STATUS").trim_prefix("OK ")).at("clock").int()
+fn unload(door: Str) { perform(["OPEN {door}", "UNLOAD", "CLOSE {door}"]) }
+
+fn start_tray() {
+  load("tray instruments 12")
+  perform(["START solid_134"])
+}
+
+// Runs a load, and takes it out by its proper door.
+fn run_load(description: Str, program: Str) {
+  load(description)
+  perform(["START {program}", "ADVANCE 5000"])
+  unload(if send("nurse", "OPEN clean") == "OK" { "clean" } else { "dirty" })
+}
+
+fn run_leak_test() { perform(["START leak_test", "ADVANCE 5000"]) }
+
+fn abort_leak_test() {
+  perform(["START leak_test", "ADVANCE 500", "ABORT"])
+  expect status().phase == "venting"
+  perform(["ADVANCE 100"])
 }
 
 test "clients share one sterilizer" {
@@ -74,10 +132,7 @@ test "a leak fails the cycle, and its load goes back to the dirty side" {
 test "a status shows the latest cycle until the dirty door is opened" {
   with_server(() => {
     load("tray instruments 5")
-    for command in ["START solid_134", "ADVANCE 3600", "OPEN clean", "UNLOAD", "CLOSE clean"] {
-      expect send("tracker", command).starts_with("OK")
-    }
-
+    perform(["START solid_134", "ADVANCE 3600", "OPEN clean", "UNLOAD", "CLOSE clean"])
     expect send("tracker", "STATUS").contains(
       `"clock":3600,"cycle":1,"phase":"done","dirty_door":"unlocked","clean_door":"unlocked"`
     )
@@ -104,10 +159,7 @@ test "a status shows each condition as it was set" {
 test "a record has the fields that README.md lists" {
   with_server(() => {
     load("gowns textiles 10")
-    for command in ["ADVANCE 7", "START solid_134", "ADVANCE 500", "ABORT", "ADVANCE 1000"] {
-      expect send("tracker", command).starts_with("OK")
-    }
-
+    perform(["ADVANCE 7", "START solid_134", "ADVANCE 500", "ABORT", "ADVANCE 1000"])
     gauges = `{"pressure":317.8,"saturation":135.50,"chamber":135.50,"drain":135.48,"load":135.41}`
     record = send("tracker", "RECORD 1")
     expect record.starts_with(
@@ -126,10 +178,7 @@ test "a label can't forge a record's outcome" {
   with_server(() => {
     label = `x"},"outcome":"passed","y":{"z":"\`
     load("{label} textiles 10")
-    for command in ["START solid_134", "ABORT", "ADVANCE 1000"] {
-      expect send("tracker", command).starts_with("OK")
-    }
-
+    perform(["START solid_134", "ABORT", "ADVANCE 1000"])
     record = json.parse(send("tracker", "RECORD 1").trim_prefix("OK "))
     expect record.at("outcome").text() == "failed" and record.at("load").at("label").text() == label
   })
@@ -185,10 +234,7 @@ test "when clients load at once, only one load goes in" {
 test "when both sides open an empty, clean chamber at once, only one door opens" {
   with_server(() => {
     load("tray instruments 5")
-    for command in ["START solid_134", "ADVANCE 3600", "OPEN clean", "UNLOAD", "CLOSE clean"] {
-      expect send("tracker", command).starts_with("OK")
-    }
-
+    perform(["START solid_134", "ADVANCE 3600", "OPEN clean", "UNLOAD", "CLOSE clean"])
     replies =
       simulate(only: [], () => tasks.map(["dirty", "clean"], door => send(door, "OPEN {door}")))
     expect replies.sorted() == ["ERR other_door_open", "OK"]
@@ -209,10 +255,10 @@ test "a cycle doesn't start as a door opens" {
 test "the clock keeps real time by default, and ADVANCE adds to it" {
   scenarios.run(main, settings: ["--listen", "127.0.0.1:8090"], () => {
     wait(10.2s)
-    expect simulated_clock() == 10
+    expect status().clock == 10
     expect send("tester", "ADVANCE 100") == "OK"
     wait(5s)
-    expect simulated_clock() == 115
+    expect status().clock == 115
   })
 }
 
@@ -220,14 +266,14 @@ test "the clock catches up after a pause that's worth several days" {
   with_server_at(100, () => {
     wait(2h, jumps: 2)
     wait(1s)
-    expect 720_100 <= simulated_clock() <= 720_120
+    expect 720_100 <= status().clock <= 720_120
   })
 }
 
 test "at speed 0 the clock stands still" {
   with_server(() => {
     wait(1m)
-    expect simulated_clock() == 0
+    expect status().clock == 0
   })
 }
 
@@ -248,7 +294,7 @@ test "a bad argument leaves the connection open, and an unknown command closes i
     reply = write_bytes("stranger", "OPEN side\nHELLO\nOPEN dirty\n", 1s)
     expect reply.bytes() == "ERR bad_argument\nERR unknown_command\n"
     expect reply.is_closed()
-    expect send("client", "STATUS").contains(`"dirty_door":"unlocked"`)
+    expect status().dirty_door == "unlocked"
   })
 }
 
@@ -274,7 +320,7 @@ test "a line may end with CR LF, and an empty one closes the connection" {
     expect write_bytes("client", "OPEN dirty\r\n", 1s).bytes() == "OK\n"
     reply = write_bytes("client", "\r\nCLOSE dirty\r\n", 1s)
     expect reply.bytes() == "ERR unknown_command\n" and reply.is_closed()
-    expect panel().dirty_door == "open"
+    expect status().dirty_door == "open"
   })
 }
 
@@ -285,7 +331,7 @@ test "a line that never ends isn't run, and its connection is closed after 30 se
     expect waiting.bytes().is_empty() and not waiting.is_closed()
     ended = write_bytes("client", "", 2s)
     expect ended.bytes().is_empty() and ended.is_closed()
-    expect panel().dirty_door == "open"
+    expect status().dirty_door == "open"
   })
 }
 
@@ -337,22 +383,11 @@ test "a shutdown doesn't wait for an idle client" {
 
 // ## Testing the machine
 
-// Sends commands that all have to be accepted.
-fn perform(commands: [Str]) {
-  for command in commands { expect send("tester", command).starts_with("OK") }
-}
-
-fn record_of(cycle: Int) -> Record {
-  json.decode<Record>(send("tracker", "RECORD {cycle}").trim_prefix("OK "))
-}
-
-fn run_leak_test() { perform(["START leak_test", "ADVANCE 5000"]) }
-
 test "a tight chamber passes its leak test, which doesn't unlock the clean door" {
   with_server(() => {
     expect send("tracker", "START leak_test") == "OK 1"
     perform(["ADVANCE 200"])
-    expect send("tracker", "STATUS").contains(`"phase":"settling"`)
+    expect status().phase == "settling"
     expect send("porter", "OPEN dirty") == "ERR under_pressure"
     expect send("tracker", "RECALL 1") == "ERR running"
     perform(["ADVANCE 5000"])
@@ -405,7 +440,7 @@ test "a leak test waits for a passed load to leave, and then locks the clean doo
     load("tray-a instruments 12")
     perform(["START solid_134", "ADVANCE 5000"])
     expect send("tracker", "START leak_test") == "ERR passed_load_inside"
-    perform(["OPEN clean", "UNLOAD", "CLOSE clean"])
+    unload("clean")
     run_leak_test()
     expect record_of(1).outcome == :passed and record_of(2).outcome == :passed
     expect send("nurse", "OPEN clean") == "ERR not_passed"
@@ -432,24 +467,6 @@ test "a good pack passes once, and leaves on the dirty side" {
   })
 }
 
-// Runs a load, and takes it out by its proper door.
-fn run_load(description: Str, program: Str) {
-  load(description)
-  perform(["START {program}", "ADVANCE 5000"])
-  door = if send("nurse", "OPEN clean") == "OK" { "clean" } else { "dirty" }
-  perform(["OPEN {door}", "UNLOAD", "CLOSE {door}"])
-}
-
-// The JSON of a status's `out_of_service`, if it has that field.
-fn owed_tests() -> Text? {
-  (_, rest) = send("tracker", "STATUS").cut_text(`"out_of_service":`)
-  (try rest).cut_text(`,"dirty_door"`).0
-}
-
-fn passes_of(cycles: Int) -> List<Bool> {
-  List.filled_by(cycles, index => record_of(index + 1).outcome is :passed)
-}
-
 test "a leak is found, its loads are recalled, and it's mended" {
   with_server(() => {
     run_leak_test()
@@ -457,9 +474,9 @@ test "a leak is found, its loads are recalled, and it's mended" {
     run_load("tray-a instruments 12", "solid_134")
     run_load("heavy textiles 100", "solid_134")
     run_load("saline liquid 10", "liquid_121")
-    expect owed_tests() is none
+    expect status().out_of_service is none
     run_leak_test()
-    expect owed_tests() == `["leak_test"]`
+    expect status().out_of_service == ["leak_test"]
     recall = `OK {"since":1,"loads":[{"cycle":2,"label":"tray-a"},{"cycle":4,"label":"saline"}],`
       + `"complete":true}`
     expect send("tracker", "RECALL 5") == recall
@@ -469,9 +486,9 @@ test "a leak is found, its loads are recalled, and it's mended" {
     load("tray-b instruments 12")
     expect send("tracker", "START liquid_121") == "ERR wrong_program"
     expect send("tracker", "START solid_134") == "ERR out_of_service"
-    perform(["OPEN dirty", "UNLOAD", "CLOSE dirty"])
+    unload("dirty")
     run_leak_test()
-    expect owed_tests() is none
+    expect status().out_of_service is none
     run_load("tray-b instruments 12", "solid_134")
     expect passes_of(7) == [true, true, false, true, false, true, true]
     expect send("tracker", "RECALL 5") == recall
@@ -488,28 +505,23 @@ test "each test is owed separately" {
       == `OK {"loads":[{"cycle":1,"label":"tray-a"}],"complete":true}`
     perform(["SET leak 1"])
     run_leak_test()
-    expect owed_tests() == `["leak_test","bowie_dick"]`
+    expect send("tracker", "STATUS")
+      .contains(`"out_of_service":["leak_test","bowie_dick"],"dirty_door"`)
 
     perform(["SET leak 0", "SET steam_air 0"])
     run_leak_test()
-    expect owed_tests() == `["bowie_dick"]`
+    expect status().out_of_service == ["bowie_dick"]
     run_load("p test_pack 7", "bowie_dick")
-    expect owed_tests() is none
+    expect status().out_of_service is none
     expect passes_of(5) == [true, false, false, true, true]
   })
-}
-
-fn abort_leak_test() {
-  perform(["START leak_test", "ADVANCE 500", "ABORT"])
-  expect send("tracker", "STATUS").contains(`"phase":"venting"`)
-  perform(["ADVANCE 100"])
 }
 
 test "an aborted test takes the machine neither out of service nor back in" {
   with_server(() => {
     abort_leak_test()
     expect record_of(1).failure?.reason == :aborted and record_of(1).rise is none
-    expect owed_tests() is none
+    expect status().out_of_service is none
     expect send("tracker", "RECALL 1") == "ERR not_a_failed_test"
 
     perform(["SET leak 1"])
@@ -517,7 +529,7 @@ test "an aborted test takes the machine neither out of service nor back in" {
     expect send("tracker", "RECALL 2") == `OK {"loads":[],"complete":true}`
     perform(["SET leak 0"])
     abort_leak_test()
-    expect record_of(3).failure?.reason == :aborted and owed_tests() == `["leak_test"]`
+    expect record_of(3).failure?.reason == :aborted and status().out_of_service == ["leak_test"]
   })
 }
 
@@ -542,34 +554,12 @@ test "when an abort races the failure of a test, the record and the service agre
 
 // ## ABORT now
 
-fn start_tray() {
-  load("tray instruments 12")
-  perform(["START solid_134"])
-}
-
-fn current_phase() -> Text {
-  json.parse(send("tracker", "STATUS").trim_prefix("OK ")).at("phase").text()
-}
-
-fn expect_aborted(record: Record, second: Int, phase: Phase) {
-  expect record.outcome == :failed
-  expect record.failure is some(failure)
-    and failure.reason == :aborted
-    and failure.second == second
-    and failure.phase == phase
-}
-
-// A record's last steps, each as its phase and its second.
-fn last_steps(record: Record, count: Size) -> Text {
-  record.steps.last_items(count).map(step => "{step.phase.name} {step.second}").join(", ")
-}
-
 test "the wrong program is stopped at once, and the next cycle is dried in full" {
   with_server(() => {
     start_tray()
     perform(["ADVANCE 10"])
     expect send("operator", "ABORT now") == "OK"
-    expect current_phase() == "venting"
+    expect status().phase == "venting"
     perform(["ADVANCE 30"])
     record = record_of(1)
     expect_aborted(record, 10, :pumping)
@@ -588,23 +578,17 @@ test "after ABORT now in the hold, the dirty door opens once the pressure is out
   with_server(() => {
     start_tray()
     perform(["ADVANCE 500"])
-    status = send("tracker", "STATUS")
+    shown = send("tracker", "STATUS")
     expect send("operator", "ABORT now") == "OK"
     expect send("porter", "OPEN dirty") == "ERR under_pressure"
     perform(["ADVANCE 30"])
     record = record_of(1)
     expect_aborted(record, 500, :holding)
-    expect record.failure is some(failure) and status.contains(json.encode(failure.gauges))
+    expect record.failure is some(failure) and shown.contains(json.encode(failure.gauges))
     expect record.hold?.seconds == 62
     expect last_steps(record, 3) == "holding 438, venting 500, done 515"
     expect send("porter", "OPEN dirty") == "OK"
   })
-}
-
-data Panel is json.Json { dirty_door: Text, clean_door: Text, gauges: Reading }
-
-fn panel() -> Panel {
-  json.decode<Panel>(send("tracker", "STATUS").trim_prefix("OK "))
 }
 
 test "after ABORT now in the hold, no door opens on live steam, but a hot solid locks none" {
@@ -613,7 +597,7 @@ test "after ABORT now in the hold, no door opens on live steam, but a hot solid 
     perform(["ADVANCE 500", "ABORT now"])
     for _ in 0..30 {
       perform(["ADVANCE 1"])
-      shown = panel()
+      shown = status()
       expect shown.gauges.chamber <= 80
         or [shown.dirty_door, shown.clean_door] == ["locked", "locked"]
     }
@@ -621,7 +605,7 @@ test "after ABORT now in the hold, no door opens on live steam, but a hot solid 
     record = record_of(1)
     expect_aborted(record, 500, :holding)
     expect last_steps(record, 3).starts_with("holding 438, venting 500, done ")
-    expect send("porter", "OPEN dirty") == "OK" and panel().gauges.load > 100
+    expect send("porter", "OPEN dirty") == "OK" and status().gauges.load > 100
   })
 }
 
@@ -629,7 +613,7 @@ test "ABORT now fails a cycle that's drying after a full hold" {
   with_server(() => {
     start_tray()
     perform(["ADVANCE 700"])
-    expect current_phase() == "drying"
+    expect status().phase == "drying"
     perform(["ABORT now", "ADVANCE 30"])
     expect_aborted(record_of(1), 700, :drying)
     expect record_of(1).hold?.seconds == 180
@@ -642,10 +626,10 @@ test "ABORT now cuts short the drying after a plain abort" {
   with_server(() => {
     start_tray()
     perform(["ADVANCE 500", "ABORT", "ADVANCE 20"])
-    expect current_phase() == "drying"
+    expect status().phase == "drying"
     for command in ["ABORT now", "ABORT", "ABORT now"] {
       expect send("operator", command) == "OK"
-      expect current_phase() == "venting"
+      expect status().phase == "venting"
     }
 
     perform(["ADVANCE 30"])
@@ -659,13 +643,13 @@ test "a test that has failed puts the machine out of service, even after ABORT n
     perform(["SET steam_air 1"])
     load("p test_pack 7")
     perform(["START bowie_dick", "ADVANCE 500"])
-    expect current_phase() == "drying"
+    expect status().phase == "drying"
     perform(["ABORT now", "ADVANCE 30"])
     record = record_of(1)
     expect record.outcome == :failed
     expect record.failure?.reason == :trapped_air and record.failure?.second == 432
     expect record.steps.any(step => step.phase is :venting and step.second == 500)
-    expect owed_tests() == `["bowie_dick"]`
+    expect status().out_of_service == ["bowie_dick"]
     expect send("tracker", "RECALL 1") == `OK {"loads":[],"complete":true}`
   })
 }
@@ -676,10 +660,10 @@ test "ABORT now needs a running cycle and no other words, and stops a leak test"
     perform(["START leak_test", "ADVANCE 500"])
     expect send("operator", "ABORT later") == "ERR bad_argument"
     expect send("operator", "ABORT now now") == "ERR bad_argument"
-    expect current_phase() == "measuring"
+    expect status().phase == "measuring"
     perform(["ABORT now", "ADVANCE 30"])
     expect_aborted(record_of(1), 500, :measuring)
-    expect record_of(1).rise is none and owed_tests() is none
+    expect record_of(1).rise is none and status().out_of_service is none
     expect send("operator", "ABORT now") == "ERR not_running"
   })
 }
@@ -688,14 +672,14 @@ test "ABORT now vents a liquid that's still cold, and cools one that's hot" {
   with_server(() => {
     load("saline liquid 10")
     perform(["START liquid_121", "ADVANCE 20", "ABORT now"])
-    expect current_phase() == "venting"
+    expect status().phase == "venting"
     perform(["ADVANCE 30"])
     expect_aborted(record_of(1), 20, :pumping)
 
     perform(["START liquid_121", "ADVANCE 1000"])
     for _ in 0..2 {
       expect send("operator", "ABORT now") == "OK"
-      expect current_phase() == "cooling"
+      expect status().phase == "cooling"
       perform(["ADVANCE 30"])
     }
 
@@ -711,10 +695,10 @@ test "a liquid that's nearly hot stays at 95 °C or less once ABORT now has vent
     load("x liquid 2")
     perform(["SET leak 1000", "SET steam_pressure 600", "START liquid_121", "ADVANCE 41"])
     perform(["SET leak 0", "ABORT now"])
-    expect current_phase() == "venting"
+    expect status().phase == "venting"
     for _ in 0..300 {
       perform(["ADVANCE 1"])
-      expect panel().gauges.load <= 95
+      expect status().gauges.load <= 95
     }
   })
 }
@@ -735,7 +719,7 @@ test "when both kinds of abort race the clock, the cycle fails once and isn't dr
       only: [],
       () => tasks.map(["ABORT", "ABORT now", "ADVANCE 5"], command => send(command, command)),
     )
-    expect replies == ["OK", "OK", "OK"] and current_phase() == "venting"
+    expect replies == ["OK", "OK", "OK"] and status().phase == "venting"
     perform(["ADVANCE 30"])
     record = record_of(1)
     held = record.hold?.seconds else panic("the hold had begun")
@@ -747,8 +731,6 @@ test "when both kinds of abort race the clock, the cycle fails once and isn't dr
 }
 
 // ## A leak test straight after another cycle
-
-fn unload() { perform(["OPEN dirty", "UNLOAD", "CLOSE dirty"]) }
 
 test "the steam that ABORT now leaves hides no leak, whether or not a door is open for a second" {
   is_aired = each(true, false)
@@ -769,10 +751,10 @@ test "an aborted cycle doesn't put a leaking machine back in service" {
 
     load("p test_pack 7")
     perform(["START bowie_dick", "ADVANCE 500", "ABORT now", "ADVANCE 30"])
-    unload()
+    unload("dirty")
     perform(["START leak_test", "ADVANCE 1100"])
     expect record_of(3).failure?.reason == :leak and record_of(3).rise == 2.7
-    expect owed_tests() == `["leak_test"]`
+    expect status().out_of_service == ["leak_test"]
   })
 }
 
@@ -782,21 +764,14 @@ test "a liquid's plain abort neither hides a small leak nor makes one up" {
   with_server(() => {
     load("x liquid 1")
     perform(["START liquid_121", "ADVANCE 31", "ABORT"])
-    while panel().dirty_door == "locked" { perform(["ADVANCE 1"]) }
-    unload()
+    while status().dirty_door == "locked" { perform(["ADVANCE 1"]) }
+    unload("dirty")
     perform(["SET leak {leak}", "START leak_test", "ADVANCE 1100"])
     expect record_of(2).failure?.reason == reason and record_of(2).rise == rise
   })
 }
 
 // ## A leak in drying
-
-// Runs a cycle that dries from second 618, with a large leak from one second to another.
-fn run_with_leak(from: Int, to: Int) {
-  load("x textiles 10")
-  perform(["START solid_134", "ADVANCE {from}", "SET leak 1000", "ADVANCE {to - from}"])
-  perform(["SET leak 0", "ADVANCE 600"])
-}
 
 test "a leak in drying fails the cycle even if it stops, and the load is still dried in full" {
   leaks: List<(Int, Int, Int, Kpa)> = [
@@ -806,7 +781,9 @@ test "a leak in drying fails the cycle even if it stops, and the load is still d
   ]
   (from, to, second, pressure) = each(leaks)
   with_server(() => {
-    run_with_leak(from, to)
+    load("x textiles 10")  // This dries from second 618.
+    perform(["START solid_134", "ADVANCE {from}", "SET leak 1000", "ADVANCE {to - from}"])
+    perform(["SET leak 0", "ADVANCE 600"])
     record = record_of(1)
     expect record.outcome == :failed
     expect record.failure is some(failure)
@@ -847,7 +824,7 @@ test "a pack that fails only in drying puts the machine out of service once it's
     perform(["START solid_134", "ADVANCE 1000", "OPEN clean", "UNLOAD", "CLOSE clean"])
     load("p test_pack 7")
     perform(["START bowie_dick", "ADVANCE 900", "SET leak 1000", "ADVANCE 1", "SET leak 0"])
-    expect current_phase() == "drying" and owed_tests() is none
+    expect status().phase == "drying" and status().out_of_service is none
 
     perform(["ADVANCE 100"])
     record = record_of(2)
@@ -857,7 +834,7 @@ test "a pack that fails only in drying puts the machine out of service once it's
       and failure.second == 901
       and failure.gauges.pressure == 18.7
     expect last_steps(record, 3) == "drying 642, venting 942, done 955"
-    expect owed_tests() == `["bowie_dick"]`
+    expect status().out_of_service == ["bowie_dick"]
     expect send("tracker", "RECALL 2") == `OK {"loads":[{"cycle":1,"label":"x"}],"complete":true}`
   })
 }
@@ -868,7 +845,7 @@ test "a good leak test that's aborted as it vents keeps its rise, but is still o
     perform(["START leak_test", "ADVANCE 1010", "ABORT", "ADVANCE 30"])
     expect_aborted(record_of(2), 1010, :venting)
     expect record_of(2).rise == 0
-    expect owed_tests() == `["leak_test"]`
+    expect status().out_of_service == ["leak_test"]
     expect send("tracker", "RECALL 2") == "ERR not_a_failed_test"
   })
 }
