@@ -8,6 +8,40 @@ fn loaded() -> State {
   state
 }
 
+// Runs a cycle in a shut and empty chamber, and leaves it that way.
+fn State.run(edit self, program: Program, leak: conditions.Leak = 0) {
+  @set(:leak(leak))
+  @open(:dirty)
+  if program is :bowie_dick { @put_in(Load { label: "pack", kind: :test_pack, kg: 7 }) }
+  if not program.is_test { @put_in(Load { label: "tray", kind: :instruments, kg: 1 }) }
+  @close(:dirty)
+  _ = @start(program)
+  while @machine.is_running() { @advance(1) }
+
+  door: Door = if @machine.door_lock(:clean) is none { :clean } else { :dirty }
+  @open(door)
+  if program is not :leak_test { _ = @take_out() }
+  @close(door)
+}
+
+// Uses up numbers as quickly as can be.
+fn State.abort_tests(edit self, count: Int) {
+  for _ in 0..count {
+    _ = @start(:leak_test)
+    @abort(:plain)
+    @advance(1)
+  }
+}
+
+// Expects this recall, and that it was sized for just these loads.
+fn State.expect_recall(self, number: Int, since: Size?, cycles: [Size], complete: Bool) {
+  loads = cycles.map(cycle => RecalledLoad { cycle, label: "tray" })
+  expect @recall(number) == Recall { since, loads, complete }
+  expect @max_recall_size(number) == cycles.size * records.max_recalled_size("tray")
+}
+
+// ## Records
+
 test "a record appears when its cycle ends, and stays after the load has gone" {
   var state = loaded()
   state.advance(7)
@@ -57,38 +91,6 @@ test "the latest 10,000 records are kept" {
 }
 
 // ## Recalls
-
-// Runs a cycle in a shut and empty chamber, and leaves it that way.
-fn State.run(edit self, program: Program, leak: conditions.Leak = 0) {
-  @set(:leak(leak))
-  @open(:dirty)
-  if program is :bowie_dick { @put_in(Load { label: "pack", kind: :test_pack, kg: 7 }) }
-  if not program.is_test { @put_in(Load { label: "tray", kind: :instruments, kg: 1 }) }
-  @close(:dirty)
-  _ = @start(program)
-  while @machine.is_running() { @advance(1) }
-
-  door: Door = if @machine.door_lock(:clean) is none { :clean } else { :dirty }
-  @open(door)
-  if program is not :leak_test { _ = @take_out() }
-  @close(door)
-}
-
-// Uses up numbers as quickly as can be.
-fn State.abort_tests(edit self, count: Int) {
-  for _ in 0..count {
-    _ = @start(:leak_test)
-    @abort(:plain)
-    @advance(1)
-  }
-}
-
-// Expects this recall, and that it was sized for just these loads.
-fn State.expect_recall(self, number: Int, since: Size?, cycles: [Size], complete: Bool) {
-  loads = cycles.map(cycle => RecalledLoad { cycle, label: "tray" })
-  expect @recall(number) == Recall { since, loads, complete }
-  expect @max_recall_size(number) == cycles.size * records.max_recalled_size("tray")
-}
 
 test "a recall goes back to the last pass of its own test, past any other test" {
   var state = State {}

@@ -2,13 +2,51 @@ const gowns = Load { label: "gowns", kind: :textiles, kg: 10 }
 const saline = Load { label: "saline", kind: :liquid, kg: 20 }
 const pack = Load { label: "pack", kind: :test_pack, kg: 7 }
 
+// A heavier liquid heats more slowly, and the sessions in commands.tests cover every weight.
+type LightKilograms = Int where 1 <= it <= 10
+
+type AmpleSupply = Kpa where 350 <= it <= 600
+type SmallLeak = conditions.Amount where 0 <= it <= 1  // Any larger one fails before it's measured.
+
+type Upset = supply(conditions.SupplyPressure) | leak(conditions.Leak) | repair
+type Pause = Int where 1 <= it <= 30
+
+data EarlierCycle {
+  program: Program,
+  kg: loads.Kilograms,
+  conditions: Conditions,
+  seconds: u8,
+  abort: AbortKind,
+}
+
+fn Sterilizer.load_with(edit self, load: Load) {
+  @open(:dirty)
+  @put_in(load)
+  @close(:dirty)
+}
+
 fn loaded(load: Load) -> Sterilizer {
   var machine = Sterilizer()
-  machine.open(:dirty)
-  machine.put_in(load)
-  machine.close(:dirty)
+  machine.load_with(load)
   machine
 }
+
+// This takes no time, and leaves both doors shut.
+fn Sterilizer.unload(edit self) {
+  door: Door = if @is_clean() { :clean } else { :dirty }
+  @open(door)
+  if @load is not none { _ = @take_out() }
+  @close(door)
+}
+
+fn Sterilizer.set_all(edit self, conditions: Conditions) {
+  @set(:leak(conditions.leak))
+  @set(:steam_pressure(conditions.steam_pressure))
+  @set(:steam_air(conditions.steam_air))
+  @set(:superheat(conditions.superheat))
+}
+
+fn Sterilizer.repair(edit self) { @set_all(Conditions {}) }
 
 fn Sterilizer.run_for(edit self, seconds: Int) {
   for _ in 0..seconds { @run_one_second() }
@@ -29,26 +67,46 @@ fn Sterilizer.run_cycle(edit self, program: Program) -> Cycle {
   @cycle else panic("it has just run")
 }
 
-fn Sterilizer.repair(edit self) {
-  settings: List<Setting> = [:leak(0), :steam_pressure(400), :steam_air(0), :superheat(0)]
-  for setting in settings { @set(setting) }
-}
-
-// Runs a test in an empty chamber, and leaves it shut and empty.
+// Runs a test in a shut and empty chamber, and leaves it that way.
 fn Sterilizer.run_test(edit self, program: Program) {
-  if program is :bowie_dick {
-    @open(:dirty)
-    @put_in(pack)
-  }
-
-  @close(:dirty)
+  if program is :bowie_dick { @load_with(pack) }
   _ = @run_cycle(program)
-  @open(:dirty)
-  if @load is not none { _ = @take_out() }
-  @close(:dirty)
+  @unload()
 }
 
 fn reason_of(cycle: Cycle) -> programs.Reason? { cycle.failure?.reason }
+
+// Returns a repaired machine, at the first second that a door unlocks after that cycle.
+fn after(earlier: EarlierCycle) -> Sterilizer {
+  earlier_load = Load { label: "earlier", kind: :textiles, kg: earlier.kg }
+  var machine = match earlier.program {
+    :solid_134 | :solid_121 => loaded(earlier_load)
+    :liquid_121 => loaded(Load { ..earlier_load, kind: :liquid })
+    :leak_test => Sterilizer()
+    :bowie_dick => loaded(pack)
+  }
+
+  machine.set_all(earlier.conditions)
+  _ = machine.start(earlier.program)
+  machine.run_for(5 * Int(earlier.seconds))
+  if machine.is_running() { machine.abort(earlier.abort) }
+  while Door.all.all(door => machine.door_lock(door) is not none) { machine.run_one_second() }
+  machine.repair()
+  machine
+}
+
+// How long after an abort the dirty door unlocks, and then stays so for 2 minutes.
+fn wait_after(take machine: Sterilizer, kind: AbortKind) -> Int {
+  machine.abort(kind)
+  var seconds = 0, last_locked = 0
+  while seconds < last_locked + 120 {
+    machine.run_one_second()
+    seconds += 1
+    if machine.door_lock(:dirty) is not none { last_locked = seconds }
+  }
+
+  last_locked + 1
+}
 
 test "the clean door is locked until a cycle has passed" {
   var machine = Sterilizer()
@@ -380,9 +438,6 @@ test "a hot liquid keeps its pressure as it cools, and can't boil once it's vent
   expect not machine.is_running()
 }
 
-// A heavier liquid heats more slowly, and the sessions in commands.tests cover every weight.
-type LightKilograms = Int where 1 <= it <= 10
-
 test "a liquid that ABORT now vents never reads above 95 °C, whatever the faults before or after" (
   kg: LightKilograms,
   before: Conditions,
@@ -403,19 +458,6 @@ test "a liquid that ABORT now vents never reads above 95 °C, whatever the fault
 
     machine.run_one_second()
   }
-}
-
-// How long after an abort the dirty door unlocks, and then stays so for 2 minutes.
-fn wait_after(take machine: Sterilizer, kind: AbortKind) -> Int {
-  machine.abort(kind)
-  var seconds = 0, last_locked = 0
-  while seconds < last_locked + 120 {
-    machine.run_one_second()
-    seconds += 1
-    if machine.door_lock(:dirty) is not none { last_locked = seconds }
-  }
-
-  last_locked + 1
 }
 
 test "a liquid's door unlocks for good at most 30 seconds later after ABORT now than after ABORT" (
@@ -502,48 +544,6 @@ test "a leak while drying fails a cycle whose hold was good" {
     and failure.phase == :drying
 }
 
-data EarlierCycle {
-  program: Program,
-  kg: loads.Kilograms,
-  conditions: Conditions,
-  seconds: u8,
-  abort: AbortKind,
-}
-
-fn Sterilizer.set_all(edit self, conditions: Conditions) {
-  @set(:leak(conditions.leak))
-  @set(:steam_pressure(conditions.steam_pressure))
-  @set(:steam_air(conditions.steam_air))
-  @set(:superheat(conditions.superheat))
-}
-
-// Returns a repaired machine, at the first second that a door unlocks after that cycle.
-fn after(earlier: EarlierCycle) -> Sterilizer {
-  earlier_load = Load { label: "earlier", kind: :textiles, kg: earlier.kg }
-  var machine = match earlier.program {
-    :solid_134 | :solid_121 => loaded(earlier_load)
-    :liquid_121 => loaded(Load { ..earlier_load, kind: :liquid })
-    :leak_test => Sterilizer()
-    :bowie_dick => loaded(pack)
-  }
-
-  machine.set_all(earlier.conditions)
-  _ = machine.start(earlier.program)
-  machine.run_for(5 * Int(earlier.seconds))
-  if machine.is_running() { machine.abort(earlier.abort) }
-  while Door.all.all(door => machine.door_lock(door) is not none) { machine.run_one_second() }
-  machine.repair()
-  machine
-}
-
-// This takes no time, and leaves both doors shut.
-fn Sterilizer.unload(edit self) {
-  door: Door = if @is_clean() { :clean } else { :dirty }
-  @open(door)
-  if @load is not none { _ = @take_out() }
-  @close(door)
-}
-
 // These are the heaviest loads that "ordinary loads pass" runs on a new machine.
 test "an ordinary load passes whatever the machine ran before it" (earlier: EarlierCycle) {
   var machine = after(earlier)
@@ -551,9 +551,7 @@ test "an ordinary load passes whatever the machine ran before it" (earlier: Earl
   for owed in machine.service.owed_tests() { machine.run_test(owed) }
 
   (load, program) = each((gowns, Program.solid_121), (saline, Program.liquid_121))
-  machine.open(:dirty)
-  machine.put_in(Load { ..load, kg: 50 })
-  machine.close(:dirty)
+  machine.load_with(Load { ..load, kg: 50 })
   expect reason_of(machine.run_cycle(program)) is none
 }
 
@@ -570,9 +568,6 @@ test "a failed load that has stood for a day runs just as a new one does" (
   used.close(:dirty)
   expect used.run_cycle(earlier.program).steps() == new.run_cycle(earlier.program).steps()
 }
-
-type Upset = supply(conditions.SupplyPressure) | leak(conditions.Leak) | repair
-type Pause = Int where 1 <= it <= 30
 
 test "pure, saturated steam is never blamed, whatever happens to its pressure" (
   upsets: List<(Upset, Pause)>,
@@ -599,8 +594,6 @@ test "pure, saturated steam is never blamed, whatever happens to its pressure" (
   machine.run_until(:done)
   expect machine.cycle?.failure?.reason is not some(:trapped_air | :superheated)
 }
-
-type AmpleSupply = Kpa where 350 <= it <= 600
 
 test "a sound machine fails a load only for being too dense" (
   kind: loads.LoadKind,
@@ -700,8 +693,6 @@ test "a leak test that's repeated at once gives the same rise" {
   expect first.rise is not none and machine.run_cycle(:leak_test).rise == first.rise
 }
 
-type SmallLeak = conditions.Amount where 0 <= it <= 1  // Any larger one fails before it's measured.
-
 test "a leak test gives just what it does on a new machine, whatever ran before it" (
   earlier: EarlierCycle,
   leak: SmallLeak,
@@ -745,13 +736,10 @@ test "no load starts until the test that failed has passed, whatever the other o
   machine.repair()
   for passed in [other, failed] {
     machine.run_test(passed)
-    machine.open(:dirty)
-    machine.put_in(load)
-    machine.close(:dirty)
+    machine.load_with(load)
     if passed == failed { break }
     expect machine.start(program) fails :out_of_service
-    machine.open(:dirty)
-    _ = machine.take_out()
+    machine.unload()
   }
 
   expect machine.run_cycle(program).has_passed()
