@@ -108,6 +108,8 @@ fn wait_after(take machine: Sterilizer, kind: AbortKind) -> Int {
   last_locked + 1
 }
 
+// ## Doors
+
 test "the clean door is locked until a cycle has passed" {
   var machine = Sterilizer()
   expect machine.open(:clean) fails :not_passed
@@ -122,109 +124,6 @@ test "one door has to be closed before the other opens" {
   expect machine.open_door == :dirty
   machine.close(:dirty)
   expect machine.open_door is none
-}
-
-test "a load goes in and out through an open door, one at a time" {
-  var machine = Sterilizer()
-  expect machine.put_in(gowns) fails :doors_closed
-
-  machine.open(:dirty)
-  expect machine.take_out() fails :empty
-  machine.put_in(gowns)
-  expect machine.put_in(gowns) fails :occupied
-
-  machine.close(:dirty)
-  expect machine.take_out() fails :doors_closed
-  machine.open(:dirty)
-  expect machine.take_out() == gowns
-  expect machine.load is none
-}
-
-test "a cycle needs shut doors, a load and a program that suits it" {
-  var machine = Sterilizer()
-  expect machine.start(:solid_134) fails :empty
-  machine.open(:dirty)
-  machine.put_in(saline)
-  expect machine.start(:liquid_121) fails :door_open
-  machine.close(:dirty)
-  expect machine.start(:solid_121) fails :wrong_program
-  _ = machine.start(:liquid_121)
-  expect machine.start(:liquid_121) fails :running
-
-  machine = loaded(gowns)
-  expect machine.start(:liquid_121) fails :wrong_program
-}
-
-test "when several refusals apply, the first that README.md lists is given" {
-  var machine = Sterilizer()
-  expect machine.take_out() fails :doors_closed
-  machine.open(:dirty)
-  expect machine.start(:solid_134) fails :door_open
-
-  machine = loaded(saline)
-  expect machine.put_in(gowns) fails :doors_closed
-  _ = machine.start(:liquid_121)
-  expect machine.start(:solid_134) fails :running
-  machine.run_until(:done)
-  expect machine.open(:dirty) fails :liquid_too_hot
-  expect machine.start(:solid_134) fails :passed_load_inside
-
-  machine.run_for(3600)
-  machine.open(:clean)
-  expect machine.put_in(gowns) fails :wrong_door
-  expect machine.start(:liquid_121) fails :door_open
-}
-
-test "the load's probe doesn't carry one load's heat over to the next" {
-  var machine = loaded(gowns)
-  _ = machine.run_cycle(:solid_134)
-  machine.open(:clean)
-  expect machine.reading().load > 60
-  _ = machine.take_out()
-  expect machine.reading().load == 20
-}
-
-test "a load doesn't inherit the air that the last one trapped" {
-  var machine = loaded(Load { ..gowns, kg: 100 })
-  machine.set(:steam_air(100))
-  _ = machine.run_cycle(:solid_134)
-  machine.repair()
-  machine.open(:dirty)
-  _ = machine.take_out()
-  machine.run_for(3600)
-
-  machine.put_in(Load { ..gowns, kg: 50 })
-  machine.close(:dirty)
-  expect reason_of(machine.run_cycle(:solid_134)) is none
-}
-
-test "ordinary loads pass" {
-  program = each(Program.all)
-  kind = each(loads.LoadKind.all)
-  if not program.suits(kind) { return }
-  var machine = loaded(Load { label: "x", kind, kg: each(1, 10, 50) })
-  cycle = machine.run_cycle(program)
-  expect reason_of(cycle) is none
-  expect cycle.hold is some(hold) and hold.seconds == program.recipe?.hold_seconds
-}
-
-test "a denser load starts its hold later" {
-  var light = loaded(gowns), dense = loaded(Load { ..gowns, kg: 50 })
-  light_start = light.run_cycle(:solid_134).hold?.start else panic("it passes")
-  dense_start = dense.run_cycle(:solid_134).hold?.start else panic("it passes")
-  expect dense_start > light_start + 60
-}
-
-test "the densest textiles and liquids never heat through" {
-  (load, program) = each((gowns, Program.solid_134), (saline, Program.liquid_121))
-  var machine = loaded(Load { ..load, kg: 100 })
-  expect reason_of(machine.run_cycle(program)) == :cold_load
-}
-
-test "a strong supply doesn't leave air around a heavy liquid" {
-  var machine = loaded(Load { ..saline, kg: 72 })
-  machine.set(:steam_pressure(600))
-  expect reason_of(machine.run_cycle(:liquid_121)) is none
 }
 
 test "a passed load leaves on the clean side, which locks again once the dirty door has opened" {
@@ -311,172 +210,96 @@ test "a solid's dirty door opens 30 seconds after ABORT now, at any second of it
   }
 }
 
-test "steam that's left in the chamber can't pull a vacuum through an open door" {
-  var machine = loaded(Load { ..saline, kg: 100 })
-  _ = machine.start(:liquid_121)
-  machine.run_for(24)
-  machine.abort(:plain)
-  machine.run_until(:done)
+// ## Loading and starting
+
+test "a load goes in and out through an open door, one at a time" {
+  var machine = Sterilizer()
+  expect machine.put_in(gowns) fails :doors_closed
+
   machine.open(:dirty)
-  machine.run_for(3)
-  expect machine.reading().pressure == 101.3
+  expect machine.take_out() fails :empty
+  machine.put_in(gowns)
+  expect machine.put_in(gowns) fails :occupied
 
   machine.close(:dirty)
-  machine.run_for(1)
-  expect machine.open(:dirty) succeeds
+  expect machine.take_out() fails :doors_closed
+  machine.open(:dirty)
+  expect machine.take_out() == gowns
+  expect machine.load is none
 }
 
-test "a liquid has to cool to 80 °C, whether it passed or failed" {
-  door = each(Door.all)
-  var machine = loaded(saline)
+test "a cycle needs shut doors, a load and a program that suits it" {
+  var machine = Sterilizer()
+  expect machine.start(:solid_134) fails :empty
+  machine.open(:dirty)
+  machine.put_in(saline)
+  expect machine.start(:liquid_121) fails :door_open
+  machine.close(:dirty)
+  expect machine.start(:solid_121) fails :wrong_program
   _ = machine.start(:liquid_121)
-  machine.run_until(:holding)
-  if door is :dirty { machine.abort(:plain) }
+  expect machine.start(:liquid_121) fails :running
+
+  machine = loaded(gowns)
+  expect machine.start(:liquid_121) fails :wrong_program
+}
+
+test "when several refusals apply, the first that README.md lists is given" {
+  var machine = Sterilizer()
+  expect machine.take_out() fails :doors_closed
+  machine.open(:dirty)
+  expect machine.start(:solid_134) fails :door_open
+
+  machine = loaded(saline)
+  expect machine.put_in(gowns) fails :doors_closed
+  _ = machine.start(:liquid_121)
+  expect machine.start(:solid_134) fails :running
   machine.run_until(:done)
-  expect machine.reading().load > 85
+  expect machine.open(:dirty) fails :liquid_too_hot
+  expect machine.start(:solid_134) fails :passed_load_inside
 
-  while machine.reading().load > 80 {
-    expect machine.open(door) fails :liquid_too_hot
-    machine.run_one_second()
-  }
-
-  machine.open(door)
+  machine.run_for(3600)
+  machine.open(:clean)
+  expect machine.put_in(gowns) fails :wrong_door
+  expect machine.start(:liquid_121) fails :door_open
 }
 
-test "a liquid's pulses stay above the room's pressure" {
-  var machine = loaded(Load { ..saline, kg: each(1, 20, 100) })
-  _ = machine.start(:liquid_121)
-  while machine.cycle?.phase() != :heating {
-    machine.run_one_second()
-    expect machine.reading().pressure > 101.3 and machine.is_running()
-  }
+// ## Loads on a sound machine
+
+test "ordinary loads pass" {
+  program = each(Program.all)
+  kind = each(loads.LoadKind.all)
+  if not program.suits(kind) { return }
+  var machine = loaded(Load { label: "x", kind, kg: each(1, 10, 50) })
+  cycle = machine.run_cycle(program)
+  expect reason_of(cycle) is none
+  expect cycle.hold is some(hold) and hold.seconds == program.recipe?.hold_seconds
 }
 
-test "a liquid that gets no steam at all waits at the room's pressure" {
-  var machine = loaded(saline)
-  machine.set(:steam_pressure(0))
-  _ = machine.start(:liquid_121)
-  machine.run_for(299)
-  expect machine.reading().pressure == 101.3
+test "a denser load starts its hold later" {
+  var light = loaded(gowns), dense = loaded(Load { ..gowns, kg: 50 })
+  light_start = light.run_cycle(:solid_134).hold?.start else panic("it passes")
+  dense_start = dense.run_cycle(:solid_134).hold?.start else panic("it passes")
+  expect dense_start > light_start + 60
 }
 
-test "a liquid passes if it's run again while the steam of an aborted cycle is condensing" {
-  var machine = loaded(Load { ..saline, kg: 50 })
-  machine.set(:steam_pressure(600))
-  for seconds in [7, 4] {
-    _ = machine.start(:liquid_121)
-    machine.run_for(seconds)
-    machine.abort(:plain)
-    machine.run_until(:done)
-  }
-
-  expect reason_of(machine.run_cycle(:liquid_121)) is none
+test "the densest textiles and liquids never heat through" {
+  (load, program) = each((gowns, Program.solid_134), (saline, Program.liquid_121))
+  var machine = loaded(Load { ..load, kg: 100 })
+  expect reason_of(machine.run_cycle(program)) == :cold_load
 }
 
-test "losing the steam doesn't leave a liquid under vacuum" {
-  var machine = loaded(Load { ..saline, kg: each(1, 20, 100) })
-  _ = machine.start(:liquid_121)
-  machine.run_for(60)
-  machine.run_until(each(cycles.Phase.steaming, cycles.Phase.heating, cycles.Phase.equalizing))
-  machine.set(:steam_pressure(0))
-  while machine.is_running() {
-    machine.run_one_second()
-    expect machine.reading().pressure > 90
-  }
-
-  expect machine.cycle?.failure?.reason == :weak_steam
-}
-
-test "steam that's lost while the load heats up is reported as weak" {
-  var machine =
-    loaded(Load { ..gowns, kind: each(loads.LoadKind.textiles, :instruments), kg: each(20, 100) })
-  _ = machine.start(each(Program.solid_134, Program.solid_121))
-  machine.run_until(:equalizing)
-  machine.set(:steam_pressure(each(0, 150)))
-  machine.run_until(:done)
-  expect machine.cycle?.failure?.reason == :weak_steam
-}
-
-test "a leak that takes the pressure in the hold isn't reported as superheat" {
-  var machine = loaded(gowns)
-  _ = machine.start(:solid_134)
-  machine.run_until(:holding)
-  machine.run_for(100)
-  machine.set(:leak(300))
-  machine.run_until(:done)
-  expect machine.cycle?.failure?.reason == :weak_steam
-}
-
-test "pure steam that's cut off and comes back isn't reported as trapped air" {
-  (phase, seconds) = each((cycles.Phase.equalizing, 5), (cycles.Phase.holding, 17))
-  var machine = loaded(Load { ..saline, kg: 40 })
-  _ = machine.start(:liquid_121)
-  machine.run_until(phase)
-  machine.run_for(30)
-  machine.set(:steam_pressure(0))
-  machine.run_for(seconds)
-  machine.repair()
-  machine.run_until(:done)
-  expect machine.cycle?.failure?.reason == :weak_steam and machine.cycle?.failure?.phase == phase
-}
-
-test "a hot liquid keeps its pressure as it cools, and can't boil once it's vented" {
-  var machine = loaded(Load { ..saline, kg: each(1, 20, 50) })
-  _ = machine.start(:liquid_121)
-  machine.run_until(:holding)
-  if each(true, false) { machine.abort(each(AbortKind.all)) }
-  while machine.cycle?.phase() != :venting {
-    expect machine.reading().pressure >= 200
-    machine.run_one_second()
-  }
-
-  for _ in 0..600 {
-    expect machine.reading().load < machine.reading().saturation - 9
-    machine.run_one_second()
-  }
-
-  expect not machine.is_running()
-}
-
-test "a liquid that ABORT now vents never reads above 95 °C, whatever the faults before or after" (
-  kg: LightKilograms,
-  before: Conditions,
-  afterwards: Conditions,
-) {
-  var machine = loaded(Load { ..saline, kg })
-  machine.set_all(before)
-  machine.set(:steam_pressure(each(before.steam_pressure, 600)))  // A weak supply heats nothing.
-  _ = machine.start(:liquid_121)
-  while machine.is_running() and machine.reading().load < 90 {
-    var aborted = copy machine
-    aborted.set_all(afterwards)
-    aborted.abort(:now)
-    for _ in 0..40 {
-      aborted.run_one_second()
-      expect aborted.reading().load <= 95
-    }
-
-    machine.run_one_second()
-  }
-}
-
-test "a liquid's door unlocks for good at most 30 seconds later after ABORT now than after ABORT" (
+test "a sound machine fails a load only for being too dense" (
+  kind: loads.LoadKind,
   kg: loads.Kilograms,
+  supply: AmpleSupply,
 ) {
-  var machine = loaded(Load { ..saline, kg })
-  _ = machine.start(:liquid_121)
-
-  // This tries each 5 °C that the liquid passes through, on its way up and down.
-  var tried: Celsius = 0
-  while machine.is_running() {
-    if (machine.reading().load - tried).abs() >= 5 {
-      tried = machine.reading().load
-      expect wait_after(machine, :now) <= wait_after(machine, :plain) + 30
-    }
-
-    machine.run_one_second()
-  }
+  var machine = loaded(Load { label: "x", kind, kg })
+  machine.set(:steam_pressure(supply))
+  reason = reason_of(machine.run_cycle(each(Program.all.filter(program => program.suits(kind)))))
+  expect reason is none or (reason == :cold_load and kg > 45)
 }
+
+// ## Faults and their reasons
 
 test "a fault that's there from the start fails the cycle for its own reason" {
   faults: List<(Setting, programs.Reason)> = [
@@ -544,29 +367,37 @@ test "a leak while drying fails a cycle whose hold was good" {
     and failure.phase == :drying
 }
 
-// These are the heaviest loads that "ordinary loads pass" runs on a new machine.
-test "an ordinary load passes whatever the machine ran before it" (earlier: EarlierCycle) {
-  var machine = after(earlier)
-  machine.unload()
-  for owed in machine.service.owed_tests() { machine.run_test(owed) }
-
-  (load, program) = each((gowns, Program.solid_121), (saline, Program.liquid_121))
-  machine.load_with(Load { ..load, kg: 50 })
-  expect reason_of(machine.run_cycle(program)) is none
+test "steam that's lost while the load heats up is reported as weak" {
+  var machine =
+    loaded(Load { ..gowns, kind: each(loads.LoadKind.textiles, :instruments), kg: each(20, 100) })
+  _ = machine.start(each(Program.solid_134, Program.solid_121))
+  machine.run_until(:equalizing)
+  machine.set(:steam_pressure(each(0, 150)))
+  machine.run_until(:done)
+  expect machine.cycle?.failure?.reason == :weak_steam
 }
 
-test "a failed load that has stood for a day runs just as a new one does" (
-  earlier: EarlierCycle,
-  is_door_open: Bool,
-) {
-  var used = after(earlier)
-  if earlier.program.is_test or used.is_clean() { return }
-  load = used.load else panic("a load's cycle has one")
-  var new = loaded(load)
-  if is_door_open { used.open(:dirty) }
-  used.run_for(86_400)
-  used.close(:dirty)
-  expect used.run_cycle(earlier.program).steps() == new.run_cycle(earlier.program).steps()
+test "a leak that takes the pressure in the hold isn't reported as superheat" {
+  var machine = loaded(gowns)
+  _ = machine.start(:solid_134)
+  machine.run_until(:holding)
+  machine.run_for(100)
+  machine.set(:leak(300))
+  machine.run_until(:done)
+  expect machine.cycle?.failure?.reason == :weak_steam
+}
+
+test "pure steam that's cut off and comes back isn't reported as trapped air" {
+  (phase, seconds) = each((cycles.Phase.equalizing, 5), (cycles.Phase.holding, 17))
+  var machine = loaded(Load { ..saline, kg: 40 })
+  _ = machine.start(:liquid_121)
+  machine.run_until(phase)
+  machine.run_for(30)
+  machine.set(:steam_pressure(0))
+  machine.run_for(seconds)
+  machine.repair()
+  machine.run_until(:done)
+  expect machine.cycle?.failure?.reason == :weak_steam and machine.cycle?.failure?.phase == phase
 }
 
 test "pure, saturated steam is never blamed, whatever happens to its pressure" (
@@ -595,18 +426,245 @@ test "pure, saturated steam is never blamed, whatever happens to its pressure" (
   expect machine.cycle?.failure?.reason is not some(:trapped_air | :superheated)
 }
 
-test "a sound machine fails a load only for being too dense" (
-  kind: loads.LoadKind,
-  kg: loads.Kilograms,
-  supply: AmpleSupply,
-) {
-  var machine = loaded(Load { label: "x", kind, kg })
-  machine.set(:steam_pressure(supply))
-  reason = reason_of(machine.run_cycle(each(Program.all.filter(program => program.suits(kind)))))
-  expect reason is none or (reason == :cold_load and kg > 45)
+// ## Liquids
+
+test "a liquid's pulses stay above the room's pressure" {
+  var machine = loaded(Load { ..saline, kg: each(1, 20, 100) })
+  _ = machine.start(:liquid_121)
+  while machine.cycle?.phase() != :heating {
+    machine.run_one_second()
+    expect machine.reading().pressure > 101.3 and machine.is_running()
+  }
 }
 
-// ## The Bowie-Dick test
+test "a strong supply doesn't leave air around a heavy liquid" {
+  var machine = loaded(Load { ..saline, kg: 72 })
+  machine.set(:steam_pressure(600))
+  expect reason_of(machine.run_cycle(:liquid_121)) is none
+}
+
+test "a liquid that gets no steam at all waits at the room's pressure" {
+  var machine = loaded(saline)
+  machine.set(:steam_pressure(0))
+  _ = machine.start(:liquid_121)
+  machine.run_for(299)
+  expect machine.reading().pressure == 101.3
+}
+
+test "losing the steam doesn't leave a liquid under vacuum" {
+  var machine = loaded(Load { ..saline, kg: each(1, 20, 100) })
+  _ = machine.start(:liquid_121)
+  machine.run_for(60)
+  machine.run_until(each(cycles.Phase.steaming, cycles.Phase.heating, cycles.Phase.equalizing))
+  machine.set(:steam_pressure(0))
+  while machine.is_running() {
+    machine.run_one_second()
+    expect machine.reading().pressure > 90
+  }
+
+  expect machine.cycle?.failure?.reason == :weak_steam
+}
+
+test "a hot liquid keeps its pressure as it cools, and can't boil once it's vented" {
+  var machine = loaded(Load { ..saline, kg: each(1, 20, 50) })
+  _ = machine.start(:liquid_121)
+  machine.run_until(:holding)
+  if each(true, false) { machine.abort(each(AbortKind.all)) }
+  while machine.cycle?.phase() != :venting {
+    expect machine.reading().pressure >= 200
+    machine.run_one_second()
+  }
+
+  for _ in 0..600 {
+    expect machine.reading().load < machine.reading().saturation - 9
+    machine.run_one_second()
+  }
+
+  expect not machine.is_running()
+}
+
+test "a liquid has to cool to 80 °C, whether it passed or failed" {
+  door = each(Door.all)
+  var machine = loaded(saline)
+  _ = machine.start(:liquid_121)
+  machine.run_until(:holding)
+  if door is :dirty { machine.abort(:plain) }
+  machine.run_until(:done)
+  expect machine.reading().load > 85
+
+  while machine.reading().load > 80 {
+    expect machine.open(door) fails :liquid_too_hot
+    machine.run_one_second()
+  }
+
+  machine.open(door)
+}
+
+test "after a liquid's early abort, the chamber keeps the room's pressure and opens again" {
+  var machine = loaded(Load { ..saline, kg: 100 })
+  _ = machine.start(:liquid_121)
+  machine.run_for(24)
+  machine.abort(:plain)
+  machine.run_until(:done)
+  machine.open(:dirty)
+  machine.run_for(3)
+  expect machine.reading().pressure == 101.3
+
+  machine.close(:dirty)
+  machine.run_for(1)
+  expect machine.open(:dirty) succeeds
+}
+
+test "a liquid that ABORT now vents never reads above 95 °C, whatever the faults before or after" (
+  kg: LightKilograms,
+  before: Conditions,
+  afterwards: Conditions,
+) {
+  var machine = loaded(Load { ..saline, kg })
+  machine.set_all(before)
+  machine.set(:steam_pressure(each(before.steam_pressure, 600)))  // A weak supply heats nothing.
+  _ = machine.start(:liquid_121)
+  while machine.is_running() and machine.reading().load < 90 {
+    var aborted = copy machine
+    aborted.set_all(afterwards)
+    aborted.abort(:now)
+    for _ in 0..40 {
+      aborted.run_one_second()
+      expect aborted.reading().load <= 95
+    }
+
+    machine.run_one_second()
+  }
+}
+
+test "a liquid's door unlocks for good at most 30 seconds later after ABORT now than after ABORT" (
+  kg: loads.Kilograms,
+) {
+  var machine = loaded(Load { ..saline, kg })
+  _ = machine.start(:liquid_121)
+
+  // This tries each 5 °C that the liquid passes through, on its way up and down.
+  var tried: Celsius = 0
+  while machine.is_running() {
+    if (machine.reading().load - tried).abs() >= 5 {
+      tried = machine.reading().load
+      expect wait_after(machine, :now) <= wait_after(machine, :plain) + 30
+    }
+
+    machine.run_one_second()
+  }
+}
+
+// ## One cycle after another
+
+test "the load's probe doesn't carry one load's heat over to the next" {
+  var machine = loaded(gowns)
+  _ = machine.run_cycle(:solid_134)
+  machine.open(:clean)
+  expect machine.reading().load > 60
+  _ = machine.take_out()
+  expect machine.reading().load == 20
+}
+
+test "a load doesn't inherit the air that the last one trapped" {
+  var machine = loaded(Load { ..gowns, kg: 100 })
+  machine.set(:steam_air(100))
+  _ = machine.run_cycle(:solid_134)
+  machine.repair()
+  machine.open(:dirty)
+  _ = machine.take_out()
+  machine.run_for(3600)
+
+  machine.put_in(Load { ..gowns, kg: 50 })
+  machine.close(:dirty)
+  expect reason_of(machine.run_cycle(:solid_134)) is none
+}
+
+test "a liquid passes if it's run again straight after two early aborts" {
+  var machine = loaded(Load { ..saline, kg: 50 })
+  machine.set(:steam_pressure(600))
+  for seconds in [7, 4] {
+    _ = machine.start(:liquid_121)
+    machine.run_for(seconds)
+    machine.abort(:plain)
+    machine.run_until(:done)
+  }
+
+  expect reason_of(machine.run_cycle(:liquid_121)) is none
+}
+
+// These are the heaviest loads that "ordinary loads pass" runs on a new machine.
+test "an ordinary load passes whatever the machine ran before it" (earlier: EarlierCycle) {
+  var machine = after(earlier)
+  machine.unload()
+  for owed in machine.service.owed_tests() { machine.run_test(owed) }
+
+  (load, program) = each((gowns, Program.solid_121), (saline, Program.liquid_121))
+  machine.load_with(Load { ..load, kg: 50 })
+  expect reason_of(machine.run_cycle(program)) is none
+}
+
+test "a failed load that has stood for a day runs just as a new one does" (
+  earlier: EarlierCycle,
+  is_door_open: Bool,
+) {
+  var used = after(earlier)
+  if earlier.program.is_test or used.is_clean() { return }
+  load = used.load else panic("a load's cycle has one")
+  var new = loaded(load)
+  if is_door_open { used.open(:dirty) }
+  used.run_for(86_400)
+  used.close(:dirty)
+  expect used.run_cycle(earlier.program).steps() == new.run_cycle(earlier.program).steps()
+}
+
+// ## Leak tests
+
+test "a leak test needs a shut and empty chamber" {
+  var machine = loaded(each(gowns, saline, pack))
+  expect machine.start(:leak_test) fails :wrong_program
+  machine.open(:dirty)
+  _ = machine.take_out()
+  expect machine.start(:leak_test) fails :door_open
+  machine.close(:dirty)
+  expect machine.start(:leak_test) == 1
+  expect machine.start(each(Program.all)) fails :running
+}
+
+test "a leak test passes the trade's limit of 0.13 kPa a minute, and fails any leak from 0.16" (
+  leak: conditions.Leak,
+) {
+  var machine = Sterilizer()
+  machine.set(:leak(0.13))
+  expect machine.run_cycle(:leak_test).has_passed()
+  machine.set(:leak(max(leak, 0.16)))
+  expect reason_of(machine.run_cycle(:leak_test)) is some(:leak | :no_vacuum)
+}
+
+// A fraction of a kPa at the start is enough to change how these round.
+test "a leak test that's repeated at once gives the same rise" {
+  var machine = Sterilizer()
+  machine.set(:leak(each(0.15, 0.18, 0.66)))
+  first = machine.run_cycle(:leak_test)
+  expect first.rise is not none and machine.run_cycle(:leak_test).rise == first.rise
+}
+
+test "a leak test gives just what it does on a new machine, whatever ran before it" (
+  earlier: EarlierCycle,
+  leak: SmallLeak,
+) {
+  var used = after(earlier), new = Sterilizer()
+  used.unload()
+  used.set(:leak(leak))
+  new.set(:leak(leak))
+  test = used.run_cycle(:leak_test)
+  expected = new.run_cycle(:leak_test)
+  expect test.rise == expected.rise and reason_of(test) == reason_of(expected)
+  expect test.steps().map(step => (step.second, step.gauges.pressure))
+    == expected.steps().map(step => (step.second, step.gauges.pressure))
+}
+
+// ## Test packs
 
 test "a pack suits only bowie_dick, which suits nothing else" {
   var machine = loaded(pack)
@@ -662,53 +720,7 @@ test "a pack is good for one start however that ends, and leaves on the dirty si
   expect machine.start(:bowie_dick) == 2
 }
 
-// ## The leak test
-
-test "a leak test needs a shut and empty chamber" {
-  var machine = loaded(each(gowns, saline, pack))
-  expect machine.start(:leak_test) fails :wrong_program
-  machine.open(:dirty)
-  _ = machine.take_out()
-  expect machine.start(:leak_test) fails :door_open
-  machine.close(:dirty)
-  expect machine.start(:leak_test) == 1
-  expect machine.start(each(Program.all)) fails :running
-}
-
-test "a leak test passes the trade's limit of 0.13 kPa a minute, and fails any leak from 0.16" (
-  leak: conditions.Leak,
-) {
-  var machine = Sterilizer()
-  machine.set(:leak(0.13))
-  expect machine.run_cycle(:leak_test).has_passed()
-  machine.set(:leak(max(leak, 0.16)))
-  expect reason_of(machine.run_cycle(:leak_test)) is some(:leak | :no_vacuum)
-}
-
-// A fraction of a kPa at the start is enough to change how these round.
-test "a leak test that's repeated at once gives the same rise" {
-  var machine = Sterilizer()
-  machine.set(:leak(each(0.15, 0.18, 0.66)))
-  first = machine.run_cycle(:leak_test)
-  expect first.rise is not none and machine.run_cycle(:leak_test).rise == first.rise
-}
-
-test "a leak test gives just what it does on a new machine, whatever ran before it" (
-  earlier: EarlierCycle,
-  leak: SmallLeak,
-) {
-  var used = after(earlier), new = Sterilizer()
-  used.unload()
-  used.set(:leak(leak))
-  new.set(:leak(leak))
-  test = used.run_cycle(:leak_test)
-  expected = new.run_cycle(:leak_test)
-  expect test.rise == expected.rise and reason_of(test) == reason_of(expected)
-  expect test.steps().map(step => (step.second, step.gauges.pressure))
-    == expected.steps().map(step => (step.second, step.gauges.pressure))
-}
-
-// ## Out of service
+// ## Service
 
 test "a failed test is owed from when it's done, even if it's aborted as it winds down" {
   program = each(Program.leak_test, Program.bowie_dick)
