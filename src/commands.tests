@@ -21,6 +21,8 @@ type Action =
   | load_and_start(Program, Kilograms)
   | finish_cycle
 
+type Fault = sound | leaking | aborted(AbortKind)
+
 // What a cycle was started with, and the first reply that gave its record.
 data Entry { program: Program, load: Load?, started_at: Int, reply: Text? = none }
 
@@ -210,6 +212,8 @@ fn Inspector.empty_the_chamber(edit self) {
   panic("the load is trapped")
 }
 
+// ## Any session
+
 test "no session breaks a rule or traps a load" (actions: List<Action>) {
   var inspector = Inspector {}
   for action in actions {
@@ -221,8 +225,6 @@ test "no session breaks a rule or traps a load" (actions: List<Action>) {
   inspector.empty_the_chamber()
   inspector.check_records()
 }
-
-type Fault = sound | leaking | aborted(AbortKind)
 
 // Unlike the sessions above, these get through many cycles.
 test "any run of tests and loads owes and recalls what it should" (cycles: List<(Program, Fault)>) {
@@ -253,6 +255,8 @@ test "every cycle ends at the extremes of every setting, whenever they're set" {
   inspector.perform(:set(:superheat(each(0, 100))))
   inspector.empty_the_chamber()
 }
+
+// ## Liquids
 
 test "a door that opens just after an early abort is safe" {
   var inspector = Inspector {}
@@ -299,7 +303,7 @@ test "a liquid of any weight doesn't boil if it's vented at the last second belo
   inspector.empty_the_chamber()
 }
 
-test "a liquid that's loaded straight after ABORT now and then vented stays below 95 °C" {
+test "a liquid that's loaded straight after ABORT now and then vented peaks at 90.36 °C" {
   var inspector = Inspector {}
   actions: List<Action> = [
     :load_and_start(:solid_134, 1),

@@ -65,6 +65,8 @@ fn Cycle.finish(edit self) {
   expect not @is_running()
 }
 
+// ## Pulses and heating
+
 test "every pulse has to reach its trough, and come within 1 kPa of its crest" {
   programs: List<(Program, Int, Kpa, Kpa)> = [
     (:solid_134, 4, 10, 120),
@@ -88,6 +90,23 @@ test "every pulse has to reach its trough, and come within 1 kPa of its crest" {
 
   expect cycle.phase() == :heating
 }
+
+test "each half of a pulse may take 5 minutes, and heating may take 15" {
+  limits: List<(Phase, Int, Reason)> = [
+    (:pumping, 300, :no_vacuum),
+    (:steaming, 300, :weak_steam),
+    (:heating, 900, :weak_steam),
+  ]
+  (phase, limit, reason) = each(limits)
+  var cycle = started(each(Program.all.filter(program => program is not :leak_test)))
+  cycle.hurry_to(phase)
+  start = cycle.elapsed
+  stuck = at(115)
+  cycle.feed(limit, stuck)
+  expect cycle.failure == Failure { reason, second: start + limit, phase, gauges: stuck }
+}
+
+// ## The hold
 
 test "the hold is timed from when the coldest probe comes into range" {
   var cycle = at_pressure()
@@ -134,6 +153,8 @@ test "one bad reading at any second of the hold fails the cycle" {
   expect cycle.hold?.seconds == seconds - 1 and not cycle.has_passed()
 }
 
+// ## Faults and their reasons
+
 test "the steam is judged once the probes have caught up with it" {
   var cycle = at_pressure()
   cycle.feed(14, Reading { ..good, drain: 130 })
@@ -172,38 +193,18 @@ test "a load that stays cold is blamed only if the pressure is up" {
   expect cycle.reason() == reason
 }
 
-test "each half of a pulse may take 5 minutes, and heating may take 15" {
-  limits: List<(Phase, Int, Reason)> = [
-    (:pumping, 300, :no_vacuum),
-    (:steaming, 300, :weak_steam),
-    (:heating, 900, :weak_steam),
-  ]
-  (phase, limit, reason) = each(limits)
-  var cycle = started(each(Program.all.filter(program => program is not :leak_test)))
-  cycle.hurry_to(phase)
-  start = cycle.elapsed
-  stuck = at(115)
-  cycle.feed(limit, stuck)
-  expect cycle.failure == Failure { reason, second: start + limit, phase, gauges: stuck }
+test "the first reason is kept" {
+  var cycle = started()
+  cycle.feed(300, vented)
+  expect cycle.reason() == :no_vacuum
+  first = cycle.failure
+
+  cycle.abort(vented, :plain)
+  cycle.feed(301, vented)
+  expect cycle.failure == first and not cycle.is_running()
 }
 
-test "a liquid fails as soon as it's below 95 kPa" {
-  var cycle = started(:liquid_121)
-  cycle.hurry_to(each(Phase.steaming, Phase.heating, Phase.equalizing))
-  cycle.observe(at(95))
-  expect cycle.reason() is none
-  cycle.observe(at(94.9))
-  expect cycle.reason() == :weak_steam and cycle.valves() == :cool(215)
-}
-
-test "a liquid has an hour to come into range" {
-  var cycle = started(:liquid_121)
-  cycle.hurry_to(:equalizing)
-  cycle.feed(3599, Reading { ..good_at_121, load: 120.99 })
-  expect cycle.reason() is none
-  cycle.observe(Reading { ..good_at_121, load: 120.99 })
-  expect cycle.reason() == :cold_load
-}
+// ## Drying
 
 test "drying takes 5 minutes, and has to stay at 10 kPa or less from its 150th second" {
   pressure = each(Kpa(10), Kpa(10.1))
@@ -229,6 +230,26 @@ test "drying takes 5 minutes, and has to stay at 10 kPa or less from its 150th s
   }
 }
 
+// ## Liquids
+
+test "a liquid fails as soon as it's below 95 kPa" {
+  var cycle = started(:liquid_121)
+  cycle.hurry_to(each(Phase.steaming, Phase.heating, Phase.equalizing))
+  cycle.observe(at(95))
+  expect cycle.reason() is none
+  cycle.observe(at(94.9))
+  expect cycle.reason() == :weak_steam and cycle.valves() == :cool(215)
+}
+
+test "a liquid has an hour to come into range" {
+  var cycle = started(:liquid_121)
+  cycle.hurry_to(:equalizing)
+  cycle.feed(3599, Reading { ..good_at_121, load: 120.99 })
+  expect cycle.reason() is none
+  cycle.observe(Reading { ..good_at_121, load: 120.99 })
+  expect cycle.reason() == :cold_load
+}
+
 test "a liquid is cooled under air pressure until every probe is below 90 °C" {
   var cycle = started(:liquid_121)
   cycle.hurry_to(:cooling)
@@ -246,24 +267,26 @@ test "a liquid is cooled under air pressure until every probe is below 90 °C" {
   expect cycle.valves() == :vent
 }
 
-test "the first reason is kept" {
-  var cycle = started()
-  cycle.feed(300, vented)
-  expect cycle.reason() == :no_vacuum
-  first = cycle.failure
-
-  cycle.abort(vented, :plain)
-  cycle.feed(301, vented)
-  expect cycle.failure == first and not cycle.is_running()
+test "an abort fails a liquid that's cooling after a full hold" {
+  var cycle = started(:liquid_121)
+  cycle.hurry_to(:cooling)
+  cycle.abort(good_at_121, :plain)
+  expect cycle.reason() == :aborted and cycle.valves() == :cool(215)
 }
 
-test "aborting a cycle that has already failed changes nothing" {
-  var cycle = started(each(Program.all))
-  cycle.feed(310, at(115))
-  before = copy cycle
-  cycle.abort(vented, :plain)
-  expect cycle.failure == before.failure and cycle.progress == before.progress
+test "ABORT now does just what ABORT does to a liquid at 90 °C" {
+  var cycle = started(:liquid_121)
+  cycle.hurry_to(each(Phase.all.filter(p => p is not :drying | :settling | :measuring | :done)))
+  was_venting = cycle.phase() is :venting
+  hot = Reading { ..vented, load: 90 }
+  var plain = copy cycle
+  plain.abort(hot, :plain)
+  cycle.abort(hot, :now)
+  expect cycle.failure == plain.failure and cycle.progress == plain.progress
+  expect cycle.valves() == if was_venting { :vent } else { :cool(215) }
 }
+
+// ## Aborts
 
 test "an abort is recorded in any phase, and doesn't undo venting" {
   phase = each(Phase.all.filter(phase => phase is not :cooling | :settling | :measuring | :done))
@@ -272,13 +295,6 @@ test "an abort is recorded in any phase, and doesn't undo venting" {
   cycle.abort(good, :plain)
   expect cycle.failure == Failure { reason: :aborted, second: cycle.elapsed, phase, gauges: good }
   expect cycle.phase() == if phase is :venting { :venting } else { :drying }
-}
-
-test "an abort fails a liquid that's cooling after a full hold" {
-  var cycle = started(:liquid_121)
-  cycle.hurry_to(:cooling)
-  cycle.abort(good_at_121, :plain)
-  expect cycle.reason() == :aborted and cycle.valves() == :cool(215)
 }
 
 test "a cycle can be aborted until it's done" {
@@ -294,7 +310,46 @@ test "a cycle can be aborted until it's done" {
   expect cycle.has_passed()
 }
 
-// ## The leak test
+test "aborting a cycle that has already failed changes nothing" {
+  var cycle = started(each(Program.all))
+  cycle.feed(310, at(115))
+  before = copy cycle
+  cycle.abort(vented, :plain)
+  expect cycle.failure == before.failure and cycle.progress == before.progress
+}
+
+test "ABORT now goes from any phase straight to venting, and a later abort changes nothing" {
+  phases: List<(Program, List<Phase>)> = [
+    (:solid_134, [:pumping, :steaming, :heating, :equalizing, :holding, :drying, :venting]),
+    (:liquid_121, [:pumping, :steaming, :heating, :equalizing, :holding, :cooling, :venting]),
+    (:leak_test, [:pumping, :settling, :measuring, :venting]),
+  ]
+  (program, its_phases) = each(phases)
+  phase = each(its_phases)
+  var cycle = started(program)
+  cycle.hurry_to(phase)
+  second = cycle.elapsed
+  gauges = Reading { ..good, load: if program is :liquid_121 { 89.99 } else { 135 } }
+  var steps = copy cycle.steps()
+  if phase is not :venting { steps.push(Step { second, phase: :venting, gauges }) }
+
+  cycle.abort(gauges, :now)
+  cycle.abort(good, each(AbortKind.all))
+  expect cycle.failure == Failure { reason: :aborted, second, phase, gauges }
+  expect cycle.steps() == steps and cycle.valves() == :vent
+  cycle.finish()
+  expect not cycle.has_passed()
+}
+
+test "ABORT now cuts short the wind-down of a cycle that has failed, and keeps its failure" {
+  var cycle = started(each(Program.all))
+  cycle.feed(310, Reading { ..good_at_121, pressure: 115 })
+  first = cycle.failure
+  cycle.abort(vented, :now)
+  expect first?.second == 300 and cycle.failure == first and cycle.phase() == :venting
+}
+
+// ## Leak tests
 
 test "a leak test has 5 minutes to pump down to 7 kPa" {
   pressure = each(Kpa(7), Kpa(7.1))
@@ -354,49 +409,4 @@ test "an aborted leak test vents, and has a rise only if it measured in full" {
   cycle.finish()
   expect cycle.reason() == :aborted and cycle.failure?.phase == phase
   expect (cycle.rise is not none) == (phase is :venting)
-}
-
-// ## ABORT now
-
-test "ABORT now goes from any phase straight to venting, and a later abort changes nothing" {
-  phases: List<(Program, List<Phase>)> = [
-    (:solid_134, [:pumping, :steaming, :heating, :equalizing, :holding, :drying, :venting]),
-    (:liquid_121, [:pumping, :steaming, :heating, :equalizing, :holding, :cooling, :venting]),
-    (:leak_test, [:pumping, :settling, :measuring, :venting]),
-  ]
-  (program, its_phases) = each(phases)
-  phase = each(its_phases)
-  var cycle = started(program)
-  cycle.hurry_to(phase)
-  second = cycle.elapsed
-  gauges = Reading { ..good, load: if program is :liquid_121 { 89.99 } else { 135 } }
-  var steps = copy cycle.steps()
-  if phase is not :venting { steps.push(Step { second, phase: :venting, gauges }) }
-
-  cycle.abort(gauges, :now)
-  cycle.abort(good, each(AbortKind.all))
-  expect cycle.failure == Failure { reason: :aborted, second, phase, gauges }
-  expect cycle.steps() == steps and cycle.valves() == :vent
-  cycle.finish()
-  expect not cycle.has_passed()
-}
-
-test "ABORT now does just what ABORT does to a liquid at 90 °C" {
-  var cycle = started(:liquid_121)
-  cycle.hurry_to(each(Phase.all.filter(p => p is not :drying | :settling | :measuring | :done)))
-  was_venting = cycle.phase() is :venting
-  hot = Reading { ..vented, load: 90 }
-  var plain = copy cycle
-  plain.abort(hot, :plain)
-  cycle.abort(hot, :now)
-  expect cycle.failure == plain.failure and cycle.progress == plain.progress
-  expect cycle.valves() == if was_venting { :vent } else { :cool(215) }
-}
-
-test "ABORT now cuts short the wind-down of a cycle that has failed, and keeps its failure" {
-  var cycle = started(each(Program.all))
-  cycle.feed(310, Reading { ..good_at_121, pressure: 115 })
-  first = cycle.failure
-  cycle.abort(vented, :now)
-  expect first?.second == 300 and cycle.failure == first and cycle.phase() == :venting
 }
