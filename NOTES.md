@@ -25,7 +25,7 @@ A test is a cycle of `leak_test` or `bowie_dick`. A load's cycle is one of any o
 - Opening a door that's open and closing one that's shut both succeed, and change nothing.
 - After its load is out, the clean door can be opened again until the dirty door has been, or a leak test has started. Opening the dirty door also clears `cycle` and `phase` from the status.
 - The `chamber` probe lags, and can keep the doors locked for a few seconds after a cycle is done.
-- A failed load may be run again without being taken out, and keeps only its heat. A passed one may not be run again.
+- A failed load may be run again without being taken out. A passed one may not be run again.
 - A test pack stays used for as long as it's inside, even if the dirty door is opened. Each `LOAD` puts in a new pack, whatever its label.
 
 ### Failures
