@@ -10,7 +10,11 @@ spec fn Cycle.follows_its_program(self) -> Bool {
   (@program is :liquid_121) == (@load?.kind == :liquid)
     and @progress.phase() != (if @load?.kind == :liquid { Phase.drying } else { Phase.cooling })
     and (@program is :leak_test) == (@load is none)
-    and (if @program is :leak_test { @hold is none } else { @rise is none })
+    and (if @program is :leak_test {
+      @hold is none and @progress.phase() is :pumping | :settling | :measuring | :venting | :done
+    } else {
+      @rise is none and @progress.phase() is not :settling | :measuring
+    })
     and match @progress.stage {
       :steam(run) => @program is not :leak_test and @program.recipe == run.recipe
       :leak_test(_) => @program is :leak_test
